@@ -1,0 +1,61 @@
+// The one traversal, which drives the user's `map_children` and keeps count of the binders.
+
+part of binders
+
+// What an operation does at each variable and binder of a term.
+trait Pass<T> {
+  // `node` is the variable's node, and `depth` counts the binders that the walk is inside.
+  variable(edit self, edit node: T, take variable: Variable, depth: Size)
+
+  enter(edit self, edit _pattern: Pattern) {}
+  leave(edit self) {}
+}
+
+// Takes the pass over the whole term, and returns it with whatever it has gathered.
+fn walk<T: Syntax, P: Pass<T>>(edit term: T, take pass: P) -> P {
+  var walker = Walker<T, P> { pass }
+  walker.child(edit term)
+  take walker.pass
+}
+
+// The same, for a pass that only looks. Users write a single traversal, which edits, so this gives
+// it a copy.
+fn inspect<T: Syntax, P: Pass<T>>(term: T, take pass: P) -> P {
+  var scratch = copy term
+  walk(edit scratch, pass)
+}
+
+type Walker<T, P> {
+  pass: P,
+  depth: Size = 0,
+  // How many of those binders the current node has entered itself.
+  entered: Size = 0,
+}
+
+// Unbalanced scopes would silently give variables the wrong binders, so they panic.
+const left_too_many = "map_children left a binder that it hadn't entered"
+const left_too_few = "map_children didn't leave a binder that it entered"
+
+Walker<T: Syntax, P: Pass<T>> is Visitor<T> {
+  fn child(edit self, edit term: T) {
+    if term.as_variable() is some(variable) { return @pass.variable(edit term, variable, @depth) }
+
+    entered_by_parent = replace(edit @entered, 0)
+    term.map_children(edit self)
+    if @entered > 0 { panic(left_too_few) }
+    @entered = entered_by_parent
+  }
+
+  fn enter(edit self, edit pattern: Pattern) {
+    @pass.enter(edit pattern)
+    @depth += 1
+    @entered += 1
+  }
+
+  fn leave(edit self) {
+    if @entered == 0 { panic(left_too_many) }
+    @pass.leave()
+    @depth -= 1
+    @entered -= 1
+  }
+}

@@ -1,0 +1,30 @@
+import binders { Name, Syntax }
+import ./terms { names, parse }
+
+test "free names are listed once each, in order, and hints aren't among them" {
+  term = parse("let(b [x y: f(^0.0 a b a#1)] c)")
+  expect term.free_names().keys() == names("b a a#1 c")
+  expect parse("fn([x: ^0.0])").free_names().is_empty()
+}
+
+test "a name is free only if its serial matches too" {
+  term = parse("fn([x: f(^0.0 y#1)])")
+  expect term.has_free(Name { spelling: "y", serial: 1 })
+  expect not term.has_free(Name("y")) and not term.has_free(Name("x"))
+}
+
+fn is_locally_closed(text: Str) -> Bool { parse(text).is_locally_closed() }
+
+test is_locally_closed {
+  "x"                           => true
+  "^0.0"                        => false
+  "fn([x y: ^0.1])"             => true
+  "fn([x y: ^0.2])"             => false
+  "fn([x y: fn([z: ^1.1])])"    => true
+  "fn([x y: fn([z: ^0.1])])"    => false
+  "fn([x: fn([z: ^2.0])])"      => false
+  "let(^0.0 [x: ^0.0])"         => false
+  "let([x: ^0.0] ^0.0)"         => false
+  "arms([x y: ^0.1] [z: ^0.1])" => false
+  "fn([x: ^72057594037927936])" => false
+}
