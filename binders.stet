@@ -5,7 +5,7 @@
 
 pub module
 
-part src/walk, src/queries
+part src/walk, src/queries, src/binding
 
 // The name of a free variable. Its serial is 0 if a person wrote it, and otherwise tells it apart
 // from other names that have the same spelling.
@@ -24,6 +24,13 @@ pub data Pattern { hints: List<Text> }
 pub trait Syntax: Owned + Copy {
   // Returns the variable that this node is, if it's one. A variable has no children.
   as_variable(self) -> Variable?
+
+  // Builds the node for a variable.
+  from_variable(take variable: Variable) -> Self
+
+  // Changes which variable this node is. Write your own if a variable's node holds more, such as a
+  // source location, so that opening and closing keep it.
+  set_variable(edit self, take variable: Variable) { self = Self.from_variable(variable) }
 
   // Hands each of this node's children and patterns to the visitor, which may change them. Hand
   // over each exactly once, in an order that depends only on the node's shape.
@@ -51,6 +58,9 @@ pub fn Visitor.under(edit self, edit pattern: Pattern, edit body: T) {
 
 // Makes a name as a person wrote it. All those with one spelling are the same name.
 pub fn Name.new(take spelling: Text) -> Name { Name { spelling } }
+
+// Makes the pattern for a binder of these names, with their spellings as its hints.
+pub fn Pattern.of(names: [Name]) -> Pattern { Pattern { hints: names.map(name => name.spelling) } }
 
 Name is Shown {
   fn text(self) -> Text {

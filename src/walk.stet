@@ -3,7 +3,7 @@
 part of binders
 
 // What an operation does at each variable and binder of a term.
-trait Pass<T> {
+trait Pass<T: Syntax> {
   // `node` is the variable's node, and `depth` counts the binders that the walk is inside.
   variable(edit self, edit node: T, take variable: Variable, depth: Size)
 

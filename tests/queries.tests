@@ -1,4 +1,5 @@
 import binders { Name, Syntax }
+import ./model
 import ./terms { names, parse }
 
 test "free names are listed once each, in order, and hints aren't among them" {
@@ -27,4 +28,14 @@ test is_locally_closed {
   "let([x: ^0.0] ^0.0)"         => false
   "arms([x y: ^0.1] [z: ^0.1])" => false
   "fn([x: ^72057594037927936])" => false
+}
+
+test "the queries agree with the model" (seed: u32) {
+  model.for_many(seed, (edit rng) => {
+    term = model.random_nameless(edit rng)
+    name = model.random_name(edit rng)
+    expect term.free_names().keys() == model.free_names(term)
+    expect term.has_free(name) == model.free_names(term).has(name)
+    expect term.is_locally_closed()
+  })
 }

@@ -15,6 +15,8 @@ pub Term is Syntax {
     if self is :variable(variable) { variable } else { none }
   }
 
+  fn from_variable(take variable: Variable) -> Term { :variable(variable) }
+
   fn map_children(edit self, edit visitor: any Visitor<Term>) {
     if edit self is :node(_, parts) { visit_parts(edit parts, edit visitor) }
   }

@@ -4,13 +4,18 @@ import sim
 import tasks
 
 // A tree whose traversal is wrong in each way that the walk can notice.
-type Faulty = never_leaves(Pattern) | only_leaves | binder(Pattern, Faulty)
+type Faulty = variable(Variable) | never_leaves(Pattern) | only_leaves | binder(Pattern, Faulty)
 
 Faulty is Syntax {
-  fn as_variable(self) -> Variable? { none }
+  fn as_variable(self) -> Variable? {
+    if self is :variable(variable) { variable } else { none }
+  }
+
+  fn from_variable(take variable: Variable) -> Faulty { :variable(variable) }
 
   fn map_children(edit self, edit visitor: any Visitor<Faulty>) {
     match edit self {
+      :variable(_) => {}
       :never_leaves(pattern) => visitor.enter(edit pattern)
       :only_leaves => visitor.leave()
       :binder(pattern, body) => visitor.under(edit pattern, edit body)

@@ -1,0 +1,101 @@
+// Slow, textbook versions of the package's operations, and random terms to compare them on. Nothing
+// here calls the package's code.
+//
+// A *named* term has no positions. Each name in it refers to the nearest binder that has its
+// spelling, and is free if there's none.
+
+import random { Rng }
+
+import binders { Name, Pattern, Position, Variable }
+
+import ./terms { Part, Term }
+
+// The patterns around a place in a term, outermost first.
+pub type Scopes = List<Pattern>
+
+// Rebuilds a term, with `change`'s answer in place of each variable.
+pub fn map_variables(term: Term, change: fn(Variable, Scopes) -> Term) -> Term {
+  only_child(map_parts([:child(term)], [], change))
+}
+
+fn map_parts(parts: [Part], scopes: Scopes, change: fn(Variable, Scopes) -> Term) -> List<Part> {
+  parts.map(item => match item {
+    :child(:variable(variable)) => Part.child(change(variable, scopes))
+    :child(:node(label, inner)) => :child(:node(label, map_parts(inner, scopes, change)))
+    :scope(pattern, inner) => :scope(pattern, map_parts(inner, scopes + [pattern], change))
+  })
+}
+
+pub fn only_child(parts: [Part]) -> Term {
+  [:child(term)] = parts else panic("expected one child")
+  term
+}
+
+// Converts a named term to its locally nameless form.
+pub fn nameless(term: Term) -> Term {
+  map_variables(term, (variable, scopes) => :variable(look_up(variable, scopes)))
+}
+
+fn look_up(variable: Variable, scopes: Scopes) -> Variable {
+  :free(Name { spelling, serial: 0 }) = variable else return variable
+  for level, pattern in reverse scopes {
+    if pattern.hints.find_last_where(hint => hint == spelling) is some(index) {
+      return :bound(Position { depth: scopes.size - 1 - level, index })
+    }
+  }
+
+  variable
+}
+
+pub fn free_names(term: Term) -> List<Name> {
+  var found = List<Name>()
+  _ = map_variables(term, (variable, _) => {
+    if variable is :free(name) { _ = found.push_unique(name) }
+    :variable(variable)
+  })
+
+  found
+}
+
+// There are few spellings, so that they often clash, and some are what a respelling would choose.
+const spellings: List<Text> = ["x", "x", "x", "y", "y", "z", "x1", "x2", "x1_1"]
+
+// Runs `check` many times, with numbers that `seed` decides.
+pub fn for_many(seed: u32, check: fn(edit Rng)) {
+  var rng = random.new(seed)
+  for _ in 0..40 { check(edit rng) }
+}
+
+pub fn random_spelling(edit rng: Rng) -> Text { spellings[rng.below(spellings.size)] }
+
+pub fn random_pattern(edit rng: Rng) -> Pattern {
+  Pattern { hints: List.filled_by(rng.below(4), _ => random_spelling(edit rng)) }
+}
+
+pub fn random_name(edit rng: Rng) -> Name {
+  Name { spelling: random_spelling(edit rng), serial: max(rng.below(12) - 9, 0) }
+}
+
+pub fn random_named(edit rng: Rng, height: Int = 5) -> Term {
+  if height <= 0 or rng.chance(0.2) { return :variable(:free(random_name(edit rng))) }
+  :node(if rng.chance(0.8) { "f" } else { "g" }, random_parts(edit rng, height - 1))
+}
+
+fn random_parts(edit rng: Rng, height: Int) -> List<Part> {
+  List.filled_by(rng.below(4), _ => if height > 0 and rng.chance(0.5) {
+    Part.scope(random_pattern(edit rng), random_parts(edit rng, height - 1))
+  } else {
+    :child(random_named(edit rng, height))
+  })
+}
+
+pub fn random_nameless(edit rng: Rng) -> Term { nameless(random_named(edit rng)) }
+
+// A named term as it's stored when it lies under `scopes`, so that some positions point out of it.
+pub fn nameless_under(scopes: Scopes, term: Term) -> Term {
+  map_variables(term, (variable, inner) => :variable(look_up(variable, scopes + inner)))
+}
+
+pub fn random_scopes(edit rng: Rng) -> Scopes {
+  List.filled_by(rng.below(3), _ => random_pattern(edit rng))
+}
