@@ -1,0 +1,34 @@
+// The supply of fresh names.
+
+part of binders
+
+// Hands out names that differ from every written name, and from each other. Use one supply for all
+// the terms that may meet. It's unique because a copy would hand out the same names again.
+pub unique type Supply { last_serial: Size, avoided_serials: Set<Size> }
+
+pub fn Supply.new() -> Supply { Supply { last_serial: 0, avoided_serials: Set() } }
+
+// Whether the supply can no longer return this name.
+pub spec fn Supply.rules_out(self, name: Name) -> Bool {
+  name.serial <= @last_serial or @avoided_serials.has(name.serial)
+}
+
+// Returns a new name, which keeps `hint` as its spelling.
+pub fn Supply.fresh(edit self, hint: Str) -> Name {
+  @last_serial += 1
+  while @avoided_serials.has(@last_serial) { @last_serial += 1 }
+  Name { spelling: hint, serial: @last_serial }
+}
+
+// Returns a new name for each of a pattern's variables.
+pub fn Supply.fresh_names(edit self, pattern: Pattern) -> List<Name> {
+  var names = List<Name>()
+  for hint in pattern.hints { names.push(@fresh(hint)) }
+  names
+}
+
+// Keeps the supply from ever returning these names. If a term was saved by an earlier run, or made
+// with another supply, pass its `free_names()`.
+pub fn Supply.avoid(edit self, names: Set<Name>) {
+  for name in names { @avoided_serials.add(name.serial) }
+}
