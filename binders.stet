@@ -20,33 +20,44 @@ pub type Variable = free(Name) | bound(Position)
 // The variables that one binder introduces, in order. Their spellings are only hints for printing.
 pub data Pattern { hints: List<Text> }
 
+// Why an operation refused a term.
+pub type BindingError =
+  // A name that was given to `open` is already free in the body, so closing would capture it.
+  | not_fresh(Name)
+  // A name was given to `open` twice, so two variables would become one.
+  | repeated(Name)
+  // The body uses the variable at this index of its pattern, and nothing was given for it.
+  | missing(Size)
+
 // What this package needs to know about your tree.
 pub trait Syntax: Owned + Copy {
   // Returns the variable that this node is, if it's one. A variable has no children.
-  as_variable(self) -> Variable?
+  as_variable(self) -> Variable? uses nothing
 
   // Builds the node for a variable.
-  from_variable(take variable: Variable) -> Self
+  from_variable(take variable: Variable) -> Self uses nothing
 
   // Changes which variable this node is. Write your own if a variable's node holds more, such as a
   // source location, so that opening and closing keep it.
-  set_variable(edit self, take variable: Variable) { self = Self.from_variable(variable) }
+  set_variable(edit self, take variable: Variable) uses nothing {
+    self = Self.from_variable(variable)
+  }
 
   // Hands each of this node's children and patterns to the visitor, which may change them. Hand
   // over each exactly once, in an order that depends only on the node's shape.
-  map_children(edit self, edit visitor: any Visitor<Self>)
+  map_children(edit self, edit visitor: any Visitor<Self>) uses nothing
 }
 
 // How `map_children` reports a node's children, and which of them lie under a binder.
 pub trait Visitor<T> {
   // Visits a child, which lies under every binder that has been entered and not yet left.
-  child(edit self, edit term: T)
+  child(edit self, edit term: T) uses nothing
 
   // Starts the scope of a binder. A node may have several, side by side or one inside another.
-  enter(edit self, edit pattern: Pattern)
+  enter(edit self, edit pattern: Pattern) uses nothing
 
   // Ends the scope of the latest binder. A node has to leave each binder that it enters.
-  leave(edit self)
+  leave(edit self) uses nothing
 }
 
 // Visits a binder whose scope is a single child.
@@ -70,4 +81,14 @@ Name is Shown {
 
 Position is Shown {
   fn text(self) -> Text { "^{@depth}.{@index}" }
+}
+
+BindingError is Shown {
+  fn text(self) -> Text {
+    match self {
+      :not_fresh(name) => "can't open a binder with {name}, which is already free in its body"
+      :repeated(name) => "can't open a binder with {name} for two of its variables"
+      :missing(index) => "nothing was given for the binder's variable at index {index}"
+    }
+  }
 }

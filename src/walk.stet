@@ -5,10 +5,10 @@ part of binders
 // What an operation does at each variable and binder of a term.
 trait Pass<T: Syntax> {
   // `node` is the variable's node, and `depth` counts the binders that the walk is inside.
-  variable(edit self, edit node: T, take variable: Variable, depth: Size)
+  variable(edit self, edit node: T, take variable: Variable, depth: Size) uses nothing
 
-  enter(edit self, edit _pattern: Pattern) {}
-  leave(edit self) {}
+  enter(edit self, edit _pattern: Pattern) uses nothing {}
+  leave(edit self) uses nothing {}
 }
 
 // Takes the pass over the whole term, and returns it with whatever it has gathered.

@@ -1,4 +1,4 @@
-import binders { Name, Pattern, Syntax }
+import binders { BindingError, Name, Pattern, Supply, Syntax, Variable, Visitor }
 
 import ./model
 import ./terms { names, parse }
@@ -28,4 +28,76 @@ test "closing a term is writing a binder around it" (seed: u32) {
     body = model.nameless_under(scopes, named).close(own.map(hint => Name(hint)))
     expect body == model.nameless_under(scopes + [Pattern { hints: own }], named)
   })
+}
+
+fn opened(body: Str, using: Str) -> Text { "{parse(body).open(names(using))}" }
+
+test opened {
+  "f(^0.1 ^0.0 x)", "a#1 b#2"          => "f(b#2 a#1 x)"
+  "let(^0.0 [y: f(^0.0 ^1.0)])", "x#1" => "let(x#1 [y: f(^0.0 x#1)])"
+  "f(^1.0 [y: ^2.3])", "x#1"           => "f(^0.0 [y: ^1.3])"
+  "f(^0.0 x)", "y"                     => "f(y x)"
+}
+
+test "opening refuses names that closing couldn't undo" {
+  expect opened("f(^0.0 [y: x#1])", "x#1") fails :not_fresh(Name { spelling: "x", serial: 1 })
+  expect opened("f(^0.0 ^0.2)", "a b a") fails :repeated(Name { spelling: "a", serial: 0 })
+  expect opened("f(^0.0 [y: ^1.2] ^0.3)", "a b") fails :missing(2)
+}
+
+test "a refusal says what's wrong" {
+  expect "{BindingError.not_fresh(Name("x"))}".contains("x, which is already free")
+  expect "{BindingError.repeated(Name("x"))}".contains("x for two of its variables")
+  expect "{BindingError.missing(2)}".contains("at index 2")
+}
+
+test "opening with fresh names and closing over them gives the body back" (seed: u32) {
+  model.for_many(seed, (edit rng) => {
+    pattern = model.random_pattern(edit rng)
+    body =
+      model.nameless_under(model.random_scopes(edit rng) + [pattern], model.random_named(edit rng))
+
+    var supply = Supply.new()
+    supply.avoid(body.free_names())
+    fresh = supply.fresh_names(pattern)
+    expect body.open(fresh).close(fresh) == body
+    expect Pattern.of(fresh) == pattern
+  })
+}
+
+test "closing over names and opening with them gives the term back" (seed: u32) {
+  model.for_many(seed, (edit rng) => {
+    term = model.nameless_under(model.random_scopes(edit rng), model.random_named(edit rng))
+    over = Set.of(List.filled_by(rng.below(4), _ => model.random_name(edit rng))).keys()
+    expect term.close(over).open(over) == term
+  })
+}
+
+// A tree whose variables know their line, and whose children are shared.
+type Located = variable(Variable, Int) | pair(Frozen<Located>, Frozen<Located>)
+
+Located is Syntax {
+  fn as_variable(self) -> Variable? {
+    if self is :variable(variable, _) { variable } else { none }
+  }
+
+  fn from_variable(take variable: Variable) -> Located { :variable(variable, 0) }
+
+  fn set_variable(edit self, take variable: Variable) {
+    if edit self is :variable(current, _) { current = variable }
+  }
+
+  fn map_children(edit self, edit visitor: any Visitor<Located>) {
+    :pair(left, right) = edit self else return
+    left.edit_value(child => visitor.child(edit child))
+    right.edit_value(child => visitor.child(edit child))
+  }
+}
+
+test "a variable keeps what else its node holds, and a shared child isn't changed" {
+  x = Frozen.of(Located.variable(:free(Name("x")), 7))
+  term = Located.pair(x, x)
+  body = term.close([Name("x")])
+  expect not body.has_free(Name("x")) and term.has_free(Name("x"))
+  expect body.open([Name("x")]) == term
 }
