@@ -57,6 +57,39 @@ pub fn free_names(term: Term) -> List<Name> {
   found
 }
 
+// Rebuilds a term, with `change`'s answer in place of each hint.
+pub fn map_hints(term: Term, change: fn(Str) -> Text) -> Term {
+  only_child(map_hints_in([:child(term)], change))
+}
+
+fn map_hints_in(parts: [Part], change: fn(Str) -> Text) -> List<Part> {
+  parts.map(item => match item {
+    :child(:variable(_)) => item
+    :child(:node(label, inner)) => :child(:node(label, map_hints_in(inner, change)))
+    :scope(pattern, inner) => :scope(
+      Pattern { hints: pattern.hints.map(hint => change(hint)) },
+      map_hints_in(inner, change),
+    )
+  })
+}
+
+pub fn without_hints(term: Term) -> Term { map_hints(term, _ => "_") }
+
+// Substitutes in a named term. It first gives every bound variable a prime, which no free name in
+// these tests has, so that plain replacement can't capture.
+pub fn substitute(term: Term, values: Map<Name, Term>) -> Term {
+  primed = map_variables(term, (variable, scopes) => match variable {
+    :free(name) if look_up(variable, scopes) is :bound(_) =>
+      :variable(:free(Name { spelling: "{name.spelling}'" }))
+    else => :variable(variable)
+  })
+
+  map_variables(map_hints(primed, hint => "{hint}'"), (variable, _) => match variable {
+    :free(name) if values.get(name) is some(value) => value
+    else => :variable(variable)
+  })
+}
+
 // There are few spellings, so that they often clash, and some are what a respelling would choose.
 const spellings: List<Text> = ["x", "x", "x", "y", "y", "z", "x1", "x2", "x1_1"]
 

@@ -1,0 +1,67 @@
+// Putting terms in place of variables. A value's free variables are names, and binders only bind
+// positions, so nothing has to be renamed.
+
+part of binders
+
+// Puts `value` in place of each free occurrence of `name`.
+pub fn Syntax.substitute(take self, name: Name, take value: Self) -> Self {
+  var values = Map<Name, Self>()
+  values[name] = value
+  @substitute_all(values)
+}
+
+// Puts each value in place of its name, all at once, so names inside the values are left alone.
+pub fn Syntax.substitute_all(take self, values: Map<Name, Self>) -> Self {
+  var term = self
+  _ = walk(edit term, Substituting { values })
+  term
+}
+
+// Takes a binder's body, and puts the value at each variable's index in place of that variable, as
+// in a beta reduction. It fails if the body uses a variable that has no value.
+pub fn Syntax.instantiate(take self, values: [Self]) -> Self fails BindingError {
+  var body = self
+  if walk(edit body, Instantiating { values }).error is some(error) { fail error }
+  body
+}
+
+type Substituting<T> { values: read Map<Name, T> }
+
+Substituting<T: Syntax> is Pass<T> {
+  fn variable(edit self, edit node: T, take variable: Variable, depth: Size) {
+    if variable is :free(name) and @values.get(name) is some(value) {
+      node = moved_under(value, depth)
+    }
+  }
+}
+
+type Instantiating<T> { values: [T], error: BindingError? = none }
+
+Instantiating<T: Syntax> is Pass<T> {
+  fn variable(edit self, edit node: T, take variable: Variable, depth: Size) {
+    :bound(position) = variable else return
+    if position.depth != depth {
+      node.set_variable(:bound(position.unshifted(depth)))
+    } else if @values.get(position.index) is some(value) {
+      node = moved_under(value, depth)
+    } else if @error is none {
+      @error = :missing(position.index)
+    }
+  }
+}
+
+// Copies a value to a place that's under `added` more binders. If it was taken from an unopened
+// body, some of its positions point out of it, and those binders would otherwise capture them.
+fn moved_under<T: Syntax>(value: T, added: Size) -> T {
+  var moved = copy value
+  if added > 0 { _ = walk(edit moved, Shifting { added }) }
+  moved
+}
+
+type Shifting { added: Size }
+
+Shifting is Pass {
+  fn variable(edit self, edit node: T, take variable: Variable, depth: Size) {
+    if variable is :bound(position) { node.set_variable(:bound(position.shifted(depth, @added))) }
+  }
+}
