@@ -5,7 +5,7 @@
 
 pub module
 
-part src/walk, src/queries, src/binding, src/supply, src/substitution
+part src/walk, src/queries, src/binding, src/supply, src/substitution, src/equality
 
 // The name of a free variable. Its serial is 0 if a person wrote it, and otherwise tells it apart
 // from other names that have the same spelling.
@@ -46,6 +46,10 @@ pub trait Syntax: Owned + Copy {
   // Hands each of this node's children and patterns to the visitor, which may change them. Hand
   // over each exactly once, in an order that depends only on the node's shape.
   map_children(edit self, edit visitor: any Visitor<Self>) uses nothing
+
+  // Compares two nodes apart from their children. Both come with their hints blank and with one
+  // placeholder for every child, so `self == other` will do unless there's more to ignore.
+  same_node(self, other: Self) -> Bool uses nothing
 }
 
 // How `map_children` reports a node's children, and which of them lie under a binder.

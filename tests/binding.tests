@@ -92,6 +92,8 @@ Located is Syntax {
     left.edit_value(child => visitor.child(edit child))
     right.edit_value(child => visitor.child(edit child))
   }
+
+  fn same_node(self, other: Located) -> Bool { self is :variable(_, _) or self == other }
 }
 
 test "a variable keeps what else its node holds, and a shared child isn't changed" {
@@ -100,4 +102,11 @@ test "a variable keeps what else its node holds, and a shared child isn't change
   body = term.close([Name("x")])
   expect not body.has_free(Name("x")) and term.has_free(Name("x"))
   expect body.open([Name("x")]) == term
+}
+
+test "equality ignores what the tree's own comparison does, and leaves shared children whole" {
+  on_line_1 = Frozen.of(Located.variable(:free(Name("x")), 1))
+  on_line_2 = Frozen.of(Located.variable(:free(Name("x")), 2))
+  term = Located.pair(on_line_1, on_line_2)
+  expect term.is_alpha_equal(:pair(on_line_2, on_line_1)) and term.has_free(Name("x"))
 }

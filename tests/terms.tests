@@ -20,6 +20,13 @@ pub Term is Syntax {
   fn map_children(edit self, edit visitor: any Visitor<Term>) {
     if edit self is :node(_, parts) { visit_parts(edit parts, edit visitor) }
   }
+
+  // This only compares labels, so that the tests show that the package compares the rest.
+  fn same_node(self, other: Term) -> Bool { label_of(self) == label_of(other) }
+}
+
+fn label_of(term: Term) -> Str {
+  if term is :node(label, _) { label } else { "" }
 }
 
 fn visit_parts(edit parts: List<Part>, edit visitor: any Visitor<Term>) {

@@ -21,6 +21,8 @@ Faulty is Syntax {
       :binder(pattern, body) => visitor.under(edit pattern, edit body)
     }
   }
+
+  fn same_node(self, other: Faulty) -> Bool { self == other }
 }
 
 fn why_it_stops(term: Faulty) -> Text {

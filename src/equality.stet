@@ -1,0 +1,47 @@
+// Equality that ignores the names of bound variables.
+
+part of binders
+
+// Whether the terms differ only in their hints, and in whatever your `same_node` ignores. Free
+// variables have to be the same names.
+pub fn Syntax.is_alpha_equal(self, other: Self) -> Bool {
+  // A traversal can't walk two trees side by side, so this takes a copy of each apart.
+  var left = Dismantler<Self> { pending: [self] }, right = Dismantler<Self> { pending: [other] }
+  while left.next_node() is some(a) and right.next_node() is some(b) {
+    if a.as_variable() != b.as_variable() or left.shape != right.shape or not a.same_node(b) {
+      return false
+    }
+  }
+
+  // Nodes of equal shape have equally many children, so both sides ran out together.
+  true
+}
+
+// One thing that a node reported to its visitor.
+type Report = child | enter(Size) | leave
+
+// Takes a tree apart, a node at a time. `shape` is what the latest node reported.
+type Dismantler<T> { pending: List<T>, shape: List<Report> = [] }
+
+// Returns another node, with its hints blank and a placeholder for each child.
+fn Dismantler.next_node<T: Syntax>(edit self) -> T? {
+  var node = try @pending.pop()
+  @shape.clear()
+  node.map_children(edit self)
+  node
+}
+
+Dismantler<T: Syntax> is Visitor<T> {
+  fn child(edit self, edit term: T) {
+    placeholder = T.from_variable(:bound(Position { depth: 0, index: 0 }))
+    @pending.push(replace(edit term, placeholder))
+    @shape.push(:child)
+  }
+
+  fn enter(edit self, edit pattern: Pattern) {
+    for edit hint in pattern.hints { hint.clear() }
+    @shape.push(:enter(pattern.hints.size))
+  }
+
+  fn leave(edit self) { @shape.push(:leave) }
+}

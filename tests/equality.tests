@@ -1,0 +1,50 @@
+import binders { Syntax }
+
+import ./model
+import ./terms { parse }
+
+// Compares two named terms.
+fn are_equal(a: Str, b: Str) -> Bool {
+  model.nameless(parse(a)).is_alpha_equal(model.nameless(parse(b)))
+}
+
+test are_equal {
+  "fn([x: x])", "fn([y: y])"                   => true
+  "fn([x y: f(x y z)])", "fn([y x: f(y x z)])" => true
+  "fn([x: fn([x: x])])", "fn([a: fn([b: b])])" => true
+  "fn([x: fn([x: x])])", "fn([a: fn([b: a])])" => false
+  "fn([x y: x])", "fn([x y: y])"               => false
+  "fn([x: x])", "fn([y: x])"                   => false
+  "fn([x: x])", "fn([x y: x])"                 => false
+  "fn([x y: x])", "fn([x: [y: x]])"            => false
+  "let(a [x: b])", "let([x: a b])"             => false
+  "let([x: a] b)", "let([x: a b])"             => false
+  "f(a)", "g(a)"                               => false
+  "f(a)", "f(a a)"                             => false
+  "f(g(a) b)", "f(g(a b))"                     => false
+  "x", "x#1"                                   => false
+  "x", "f()"                                   => false
+}
+
+test "changing a term's hints never makes it different" (seed: u32) {
+  model.for_many(seed, (edit rng) => {
+    term = model.random_nameless(edit rng)
+    expect term.is_alpha_equal(model.map_hints(term, _ => model.random_spelling(edit rng)))
+  })
+}
+
+test "terms are equal exactly when they're the same without their hints" (seed: u32) {
+  model.for_many(seed, (edit rng) => {
+    // Respelling a few of a named term's binders may or may not change what it means.
+    named = model.random_named(edit rng)
+    respelled = model.map_hints(named, hint => if rng.chance(0.2) { "y" } else { hint })
+    for (a, b) in [
+      (named, respelled),
+      (model.random_named(edit rng, 2), model.random_named(edit rng, 2)),
+    ] {
+      left = model.nameless(a)
+      right = model.nameless(b)
+      expect left.is_alpha_equal(right) == (model.without_hints(left) == model.without_hints(right))
+    }
+  })
+}
