@@ -5,7 +5,7 @@
 
 pub module
 
-part src/walk, src/queries, src/binding, src/supply, src/substitution, src/equality
+part src/walk, src/queries, src/binding, src/supply, src/substitution, src/equality, src/named
 
 // The name of a free variable. Its serial is 0 if a person wrote it, and otherwise tells it apart
 // from other names that have the same spelling.
