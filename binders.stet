@@ -5,7 +5,10 @@
 
 pub module
 
-part src/walk, src/queries, src/binding, src/supply, src/substitution, src/equality, src/named
+import ./src/spellings
+
+part src/walk, src/queries, src/supply, src/binding, src/substitution, src/equality
+part src/named, src/readable
 
 // The name of a free variable. Its serial is 0 if a person wrote it, and otherwise tells it apart
 // from other names that have the same spelling.
@@ -28,6 +31,8 @@ pub type BindingError =
   | repeated(Name)
   // The body uses the variable at this index of its pattern, and nothing was given for it.
   | missing(Size)
+  // This position has no binder in the term, or no place in its binder's pattern.
+  | unbound(Position)
 
 // What this package needs to know about your tree.
 pub trait Syntax: Owned + Copy {
@@ -93,6 +98,7 @@ BindingError is Shown {
       :not_fresh(name) => "can't open a binder with {name}, which is already free in its body"
       :repeated(name) => "can't open a binder with {name} for two of its variables"
       :missing(index) => "nothing was given for the binder's variable at index {index}"
+      :unbound(position) => "the term has no binder for the variable at {position}"
     }
   }
 }
