@@ -92,6 +92,15 @@ Position is Shown {
   fn text(self) -> Text { "^{@depth}.{@index}" }
 }
 
+Variable is Shown {
+  fn text(self) -> Text {
+    match self {
+      :free(name) => "{name}"
+      :bound(position) => "{position}"
+    }
+  }
+}
+
 BindingError is Shown {
   fn text(self) -> Text {
     match self {

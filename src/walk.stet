@@ -37,6 +37,7 @@ const left_too_many = "map_children left a binder that it hadn't entered"
 const left_too_few = "map_children didn't leave a binder that it entered"
 
 Walker<T: Syntax, P: Pass<T>> is Visitor<T> {
+  // allow(may-not-terminate): `map_children` only hands over parts of a node, and trees are finite.
   fn child(edit self, edit term: T) {
     if term.as_variable() is some(variable) { return @pass.variable(edit term, variable, @depth) }
 

@@ -45,8 +45,7 @@ fn visit_parts(edit parts: List<Part>, edit visitor: any Visitor<Term>) {
 Term is Shown {
   fn text(self) -> Text {
     match self {
-      :variable(:free(name)) => "{name}"
-      :variable(:bound(position)) => "{position}"
+      :variable(variable) => "{variable}"
       :node(label, parts) => "{label}({parts_text(parts)})"
     }
   }
