@@ -1,0 +1,85 @@
+// Runs each operation on a large, a deep and a wide term, checks its answer, and logs its time.
+
+import binders { Name, Pattern, Position, Supply, Syntax }
+
+import ../demo/expr { Expr }
+
+fn name(spelling: Str) -> Expr { :variable(:free(Name(spelling))) }
+
+// A million nodes: a balanced sum, with a binder of x above each leaf.
+fn balanced(height: Size) -> Expr {
+  claim terminates
+
+  if height == 0 {
+    return :function(Pattern { hints: ["x"] }, :add(name("x"), name("free")))
+  }
+
+  half = balanced(height - 1)
+  :add(half, half)
+}
+
+// Nested binders, whose variables are all used at the bottom.
+fn deep(depth: Size) -> Expr {
+  var term = Expr.call(name("free"), List.filled_by(depth, at => name("x{at}")))
+  for at in 0..depth { term = :function(Pattern { hints: ["x{at}"] }, term) }
+  term
+}
+
+// One binder whose variables are all used.
+fn wide(size: Size) -> Expr {
+  hints = List.filled_by(size, at => "x{at}")
+  :function(Pattern { hints }, :call(name("free"), hints.map(hint => name(hint))))
+}
+
+fn timed<T>(title: Str, run: fn() -> T fails binders.BindingError) -> T {
+  start = Clock.monotonic()
+  answer = run()
+  Console.print("  {title}: {(Clock.monotonic() - start).ms()} ms")
+  answer
+}
+
+fn check(title: Str, holds: fn() -> Bool fails binders.BindingError) {
+  if not timed(title, holds) { panic("a wrong answer") }
+}
+
+fn exercise(title: Str, take parsed: Expr) {
+  Console.print("{title}")
+  free = Name("free")
+  term = timed("bind_names", () => parsed.bind_names())
+  check("free_names", () => term.free_names().keys() == [free])
+  check("is_locally_closed", () => term.is_locally_closed())
+
+  body = timed("close", () => term.close([free]))
+  reopened = timed("open", () => body.open([free]))
+  check("is_alpha_equal", () => reopened.is_alpha_equal(term))
+
+  // Putting x0 and x under their namesakes leaves the renaming with clashes to mend.
+  value = Expr.add(name("x"), name("x0"))
+  substituted = timed("substitute", () => term.substitute(free, value))
+  instantiated = timed("instantiate", () => body.instantiate([value]))
+  readable = timed("readable", () => substituted.readable())
+  check("read back", () => readable.tree.bind_names().is_alpha_equal(instantiated))
+}
+
+// The worst case for renaming: every binder has the same hint, and all but one have to give it up.
+fn exercise_clashes(depth: Size) {
+  Console.print("{depth.with_commas()} nested binders of x")
+  uses = List.filled_by(depth, at => Expr.variable(:bound(Position { depth: at, index: 0 })))
+  var term = Expr.call(:number(0), uses)
+  for _ in 0..depth { term = :function(Pattern { hints: ["x"] }, term) }
+
+  readable = timed("readable", () => term.readable())
+  check("read back", () => readable.tree.bind_names().is_alpha_equal(term))
+}
+
+fn main() {
+  exercise("a million nodes", balanced(18))
+  exercise("100,000 nested binders", deep(100_000))
+  exercise("a pattern of 100,000 variables", wide(100_000))
+  exercise_clashes(100_000)
+
+  Console.print("opening each of 2,000 nested binders in turn, which is quadratic")
+  var supply = Supply.new()
+  term = deep(2000).bind_names()
+  check("simplify", () => expr.simplify(term, edit supply).is_alpha_equal(term))
+}
