@@ -8,7 +8,7 @@ pub module
 import ./src/spellings
 
 part src/walk, src/queries, src/supply, src/binding, src/substitution, src/equality
-part src/named, src/readable
+part src/named, src/readable, src/laws
 
 // The name of a free variable. Its serial is 0 if a person wrote it, and otherwise tells it apart
 // from other names that have the same spelling.

@@ -5,11 +5,7 @@ part of binders
 // Opens a binder's body, by turning each of the binder's variables into the name at its index. It
 // fails unless the names are fresh for the body, so closing over them always gives the body back.
 pub fn Syntax.open(take self, names: [Name]) -> Self fails BindingError {
-  places = places_of(names)
-  for index, name in names {
-    if places[name] != index { fail :repeated(name) }
-  }
-
+  places = distinct_places_of(names)
   var body = self
   if walk(edit body, Opening { names, places }).error is some(error) { fail error }
   body
@@ -43,8 +39,20 @@ Closing is Pass {
 
 // Maps each name to the last place where it's listed.
 fn places_of(names: [Name]) -> Map<Name, Size> {
+  claim every name, index in result { index < names.size and names[index] == name }
+  claim every index, name in names { result.get(name) is some(last) and last >= index }
+
   var places = Map<Name, Size>()
   for index, name in names { places[name] = index }
+  places
+}
+
+fn distinct_places_of(names: [Name]) -> Map<Name, Size> fails BindingError {
+  places = places_of(names)
+  for index, name in names {
+    if places[name] != index { fail :repeated(name) }
+  }
+
   places
 }
 
@@ -72,6 +80,11 @@ fn closed(take variable: Variable, depth: Size, places: Map<Name, Size>) -> Vari
 // What a position that's `depth` binders inside a term becomes, when the term is put under `added`
 // more. One that refers to a binder outside the term has to step over them.
 fn Position.shifted(self, depth: Size, added: Size) -> Position {
+  // None of the added binders captures it, and it still refers to the same variable.
+  claim not (depth <= result.depth < depth + added)
+  claim result.index == @index
+  claim if @depth < depth { result.depth == @depth } else { result.depth - added == @depth }
+
   if @depth < depth { self } else { Position { depth: @depth + added, index: @index } }
 }
 

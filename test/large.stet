@@ -8,14 +8,9 @@ fn name(spelling: Str) -> Expr { :variable(:free(Name(spelling))) }
 
 // A million nodes: a balanced sum, with a binder of x above each leaf.
 fn balanced(height: Size) -> Expr {
-  claim terminates
-
-  if height == 0 {
-    return :function(Pattern { hints: ["x"] }, :add(name("x"), name("free")))
-  }
-
-  half = balanced(height - 1)
-  :add(half, half)
+  var term = Expr.function(Pattern { hints: ["x"] }, :add(name("x"), name("free")))
+  for _ in 0..height { term = :add(copy term, term) }
+  term
 }
 
 // Nested binders, whose variables are all used at the bottom.
