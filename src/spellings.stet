@@ -12,13 +12,54 @@ pub data Usage {
   is_written: Bool = false,
 }
 
+// Whether `earlier` is mentioned in the scope of `later`, which would capture it if the two were
+// spelled alike.
+pub spec fn clashes(earlier: Usage, later: Usage) -> Bool {
+  any time in earlier.mentions { later.start <= time < later.end }
+}
+
 // Returns a spelling for each variable. They come in the order that their scopes start, and when
 // two clash, it's the later that gives up its hint.
 pub fn choose(usages: [Usage], reserved: Set<Text>) -> List<Text> {
+  require every at in 1..usages.size { usages[at - 1].start <= usages[at].start }
+  require every usage in usages {
+    usage.mentions.is_sorted() and every time in usage.mentions { time < usage.end }
+  }
+
+  claim result.size == usages.size
+  claim never_captures(usages, result)
+  claim keeps_hints(usages, result, reserved)
+  claim every at, spelling in result { usages[at].is_written or not reserved.has(spelling) }
+
   // A new spelling differs from every hint, so that it never costs another variable its own.
   var inventor = Inventor { taken: Set.of(usages.map(usage => usage.hint)).union(reserved) }
   var holders = Map<Text, Holders>(), spellings = List<Text>()
-  for usage in usages {
+  for at, usage in usages {
+    invariant spellings.size == at
+    invariant never_captures(usages, spellings)
+    invariant keeps_hints(usages, spellings, reserved)
+    invariant every other in usages { inventor.taken.has(other.hint) }
+    invariant every word in reserved { inventor.taken.has(word) }
+    invariant every spelling in spellings { inventor.taken.has(spelling) }
+    invariant every i in 0..at {
+      spellings[i] == usages[i].hint or every other in usages { spellings[i] != other.hint }
+    }
+
+    invariant every i in 0..at {
+      if spellings[i] == usages[i].hint {
+        every time in usages[i].mentions {
+          time < usages[at - 1].start
+            or (holders.get(spellings[i]) is some(held) and held.upcoming.has(time))
+        }
+      }
+    }
+
+    invariant every hint, held in holders {
+      every time in held.upcoming {
+        any i in 0..at { spellings[i] == hint and usages[i].mentions.has(time) }
+      }
+    }
+
     is_allowed = usage.is_written or not reserved.has(usage.hint)
     is_kept = is_allowed and holders.get_or_insert(usage.hint, Holders {}).admit(usage)
     spellings.push(if is_kept { usage.hint } else { inventor.invent(usage.hint) })
@@ -27,12 +68,51 @@ pub fn choose(usages: [Usage], reserved: Set<Text>) -> List<Text> {
   spellings
 }
 
+// No two variables that clash are spelled alike.
+pub spec fn never_captures(usages: [Usage], spellings: [Text]) -> Bool {
+  spellings.size <= usages.size and every later in 0..spellings.size {
+    every earlier in 0..later {
+      if spellings[earlier] == spellings[later] { not clashes(usages[earlier], usages[later]) }
+    }
+  }
+}
+
+// A variable only loses its hint if that's reserved, or is how one that it clashes with is spelled.
+pub spec fn keeps_hints(usages: [Usage], spellings: [Text], reserved: Set<Text>) -> Bool {
+  spellings.size <= usages.size and every later in 0..spellings.size {
+    spellings[later] == usages[later].hint
+      or (reserved.has(usages[later].hint) and not usages[later].is_written)
+      or any earlier in 0..later {
+        spellings[earlier] == usages[later].hint and clashes(usages[earlier], usages[later])
+      }
+  }
+}
+
 // The variables that have kept one spelling, as the times when they're still to be mentioned. The
 // soonest is last.
 type Holders { upcoming: List<Size> = [] }
+  claim is_descending(@upcoming)
+
+spec fn is_descending(times: [Size]) -> Bool {
+  every j in 0..times.size {
+    every i in 0..j { times[i] >= times[j] }
+  }
+}
 
 // Lets a variable keep the spelling too, unless a holder is mentioned in its scope.
 fn Holders.admit(edit self, usage: Usage) -> Bool {
+  proved require usage.mentions.is_sorted() and every time in usage.mentions { time < usage.end }
+
+  claim result == every time in old @upcoming { time < usage.start or time >= usage.end }
+  claim every time in old @upcoming { time < usage.start or @upcoming.has(time) }
+  claim if result {
+    every time in usage.mentions { @upcoming.has(time) }
+  }
+
+  claim every time in @upcoming {
+    (old @upcoming).has(time) or (result and usage.mentions.has(time))
+  }
+
   while @upcoming.last() is some(time) and time < usage.start { _ = @upcoming.pop() }
   if @upcoming.last() is some(time) and time < usage.end { return false }
 
@@ -46,6 +126,9 @@ type Inventor { taken: Set<Text>, last_numbers: Map<Text, Int> = Map() }
 
 // Numbers a hint, so x becomes x1. An underscore keeps x1 from becoming x11.
 fn Inventor.invent(edit self, hint: Str) -> Text {
+  claim not (old @taken).has(result) and @taken.has(result)
+  claim every word in old @taken { @taken.has(word) }
+
   stem = if hint.bytes.last() is some('0'..='9') { "{hint}_" } else { "{hint}" }
   edit number = @last_numbers.get_or_insert(stem, 0)
   loop {
