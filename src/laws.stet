@@ -1,4 +1,5 @@
-// Laws about what opening and closing do to each variable of a body, at any depth.
+// Laws about what opening and closing do to each variable of a body, at any depth. These
+// functions are only here for their claims.
 
 part of binders
 

@@ -38,6 +38,8 @@ pub fn choose(usages: [Usage], reserved: Set<Text>) -> List<Text> {
     invariant spellings.size == at
     invariant never_captures(usages, spellings)
     invariant keeps_hints(usages, spellings, reserved)
+
+    // A spelling that was invented is nobody else's, then or later.
     invariant every other in usages { inventor.taken.has(other.hint) }
     invariant every word in reserved { inventor.taken.has(word) }
     invariant every spelling in spellings { inventor.taken.has(spelling) }
@@ -45,6 +47,7 @@ pub fn choose(usages: [Usage], reserved: Set<Text>) -> List<Text> {
       spellings[i] == usages[i].hint or every other in usages { spellings[i] != other.hint }
     }
 
+    // The holders have every mention that's still to come, and only true ones.
     invariant every i in 0..at {
       if spellings[i] == usages[i].hint {
         every time in usages[i].mentions {

@@ -1,4 +1,4 @@
-import binders { BindingError, Name, Pattern, Supply, Syntax, Variable, Visitor }
+import binders { BindingError, Name, Pattern, Position, Supply, Syntax, Variable, Visitor }
 
 import ./model
 import ./terms { names, parse }
@@ -49,6 +49,7 @@ test "a refusal says what's wrong" {
   expect "{BindingError.not_fresh(Name("x"))}".contains("x, which is already free")
   expect "{BindingError.repeated(Name("x"))}".contains("x for two of its variables")
   expect "{BindingError.missing(2)}".contains("at index 2")
+  expect "{BindingError.unbound(Position { depth: 1, index: 2 })}".contains("variable at ^1.2")
 }
 
 test "opening with fresh names and closing over them gives the body back" (seed: u32) {
