@@ -5,6 +5,9 @@
 
 pub module
 
+import bytes { Bytes }
+import json { Json }
+
 import ./src/spellings
 
 part src/walk, src/queries, src/supply, src/binding, src/substitution, src/equality
@@ -81,6 +84,11 @@ pub fn Name.new(take spelling: Text) -> Name { Name { spelling } }
 
 // Makes the pattern for a binder of these names, with their spellings as its hints.
 pub fn Pattern.of(names: [Name]) -> Pattern { Pattern { hints: names.map(name => name.spelling) } }
+
+// Without these, a tree that holds variables couldn't be saved.
+Name is Json, Bytes
+Position is Json, Bytes
+Variable is Json, Bytes
 
 Name is Shown {
   fn text(self) -> Text {
