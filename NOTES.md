@@ -12,3 +12,19 @@
 4. A fresh name is one that I'm not already using.
 5. In a readable term, every variable still refers to what it did.
 6. A readable term keeps my spellings, apart from those that would clash.
+
+## Other rules that a user would notice
+- If a name is listed twice in a pattern, `close` and `bind_names` bind the later one. `readable`
+  keeps the hint for the earlier one.
+- `open` and `instantiate` don't see the pattern, so they accept more or fewer items than it has, as
+  long as each variable that's used has one.
+- `open` accepts a written name, if it isn't free in the body.
+- Harmless shadowing is kept, so `fn x => fn x => x` prints as it is.
+- In a clash, a written free name wins, then a fresh one (the first to occur), then the outer binder.
+- A new spelling is the hint and a number, as in `x1`, or `x1_1` if the hint ends in a digit. No other
+  variable in the term has it, as a hint or as a spelling.
+- A written free name keeps its spelling even if that's reserved.
+- Spellings are compared byte for byte, so a language that ignores case has to fold it first.
+- `readable` fails on a term that isn't locally closed.
+- `free_names` lists names in the order that `map_children` first reaches them.
+- Outside `readable`, a fresh name prints as `x#3`, and a position as `^depth.index`.
