@@ -20,9 +20,10 @@
   long as each variable that's used has one.
 - `open` accepts a written name, if it isn't free in the body.
 - Harmless shadowing is kept, so `fn x => fn x => x` prints as it is.
-- In a clash, a written free name wins, then a fresh one (the first to occur), then the outer binder.
-- A new spelling is the hint and a number, as in `x1`, or `x1_1` if the hint ends in a digit. No other
-  variable in the term has it, as a hint or as a spelling.
+- In a clash, a written free name wins, then a fresh one (the first to occur), then the outer
+  binder.
+- A new spelling is the hint and a number, as in `x1`, or `x1_1` if the hint ends in a digit. No
+  other variable in the term has it, as a hint or as a spelling.
 - A written free name keeps its spelling even if that's reserved.
 - Spellings are compared byte for byte, so a language that ignores case has to fold it first.
 - `readable` fails on a term that isn't locally closed.

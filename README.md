@@ -91,7 +91,8 @@ until `bind_names` has turned it back.
 ## Describing your binders
 
 A `Pattern` lists a binder's variables, and a `Position` picks one by its index. If your patterns
-have structure, as in `(x, [y, _])`, keep that beside the `Pattern`, with an index for each variable.
+have structure, as in `(x, [y, _])`, keep that beside the `Pattern`, with an index for each
+variable.
 
 A child lies under each binder that its node has entered and not yet left.
 
@@ -137,9 +138,10 @@ These are about the calls that return.
 
 ## What's only tested
 
-Everything that walks a whole tree: applying those steps at the right depths, substitution, equality,
-the queries, `bind_names`, and finding the scopes and mentions for renaming. Those are compared with
-slow, textbook versions on random terms that are full of shadowing (tests/model.tests).
+Everything that walks a whole tree: applying those steps at the right depths, substitution,
+equality, the queries, `bind_names`, and finding the scopes and mentions for renaming. Those are
+compared with slow, textbook versions on random terms that are full of shadowing
+(tests/model.tests).
 
 Each walk but equality's checks that your `map_children` leaves every binder that it enters, and
 panics if not. Nothing checks that it reports every child.
