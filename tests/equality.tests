@@ -12,6 +12,7 @@ test are_equal {
   "fn([x: x])", "fn([y: y])"                   => true
   "fn([x y: f(x y z)])", "fn([y x: f(y x z)])" => true
   "fn([x: fn([x: x])])", "fn([a: fn([b: b])])" => true
+  "fn([x: x@1 z@2])", "fn([y: y@3 z@4])"       => true
   "fn([x: fn([x: x])])", "fn([a: fn([b: a])])" => false
   "fn([x y: x])", "fn([x y: y])"               => false
   "fn([x: x])", "fn([y: x])"                   => false
@@ -44,7 +45,8 @@ test "terms are equal exactly when they're the same without their hints" (seed: 
     ] {
       left = model.nameless(a)
       right = model.nameless(b)
-      expect left.is_alpha_equal(right) == (model.without_hints(left) == model.without_hints(right))
+      expect left.is_alpha_equal(right)
+        == (model.without_hints_or_lines(left) == model.without_hints_or_lines(right))
     }
   })
 }

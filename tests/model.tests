@@ -13,14 +13,23 @@ import ./terms { Part, Term }
 // The patterns around a place in a term, outermost first.
 pub type Scopes = List<Pattern>
 
-// Rebuilds a term, with `change`'s answer in place of each variable.
-pub fn map_variables(term: Term, change: fn(Variable, Scopes) -> Term) -> Term {
+// Rebuilds a term, with `change`'s answer in place of each variable. Its node keeps its line.
+pub fn map_variables(term: Term, change: fn(Variable, Scopes) -> Variable) -> Term {
+  map_leaves(term, (variable, line, scopes) => :variable(change(variable, scopes), line))
+}
+
+// The same, but the answer replaces the variable's whole node.
+fn map_leaves(term: Term, change: fn(Variable, Size, Scopes) -> Term) -> Term {
   only_child(map_parts([:child(term)], [], change))
 }
 
-fn map_parts(parts: [Part], scopes: Scopes, change: fn(Variable, Scopes) -> Term) -> List<Part> {
+fn map_parts(
+  parts: [Part],
+  scopes: Scopes,
+  change: fn(Variable, Size, Scopes) -> Term,
+) -> List<Part> {
   parts.map(item => match item {
-    :child(:variable(variable)) => Part.child(change(variable, scopes))
+    :child(:variable(variable, line)) => Part.child(change(variable, line, scopes))
     :child(:node(label, inner)) => :child(:node(label, map_parts(inner, scopes, change)))
     :scope(pattern, inner) => :scope(pattern, map_parts(inner, scopes + [pattern], change))
   })
@@ -33,7 +42,7 @@ pub fn only_child(parts: [Part]) -> Term {
 
 // Converts a named term to its locally nameless form.
 pub fn nameless(term: Term) -> Term {
-  map_variables(term, (variable, scopes) => :variable(look_up(variable, scopes)))
+  map_variables(term, (variable, scopes) => look_up(variable, scopes))
 }
 
 fn look_up(variable: Variable, scopes: Scopes) -> Variable {
@@ -51,7 +60,7 @@ pub fn free_names(term: Term) -> List<Name> {
   var found = List<Name>()
   _ = map_variables(term, (variable, _) => {
     if variable is :free(name) { _ = found.push_unique(name) }
-    :variable(variable)
+    variable
   })
 
   found
@@ -64,7 +73,7 @@ pub fn map_hints(term: Term, change: fn(Str) -> Text) -> Term {
 
 fn map_hints_in(parts: [Part], change: fn(Str) -> Text) -> List<Part> {
   parts.map(item => match item {
-    :child(:variable(_)) => item
+    :child(:variable(_, _)) => item
     :child(:node(label, inner)) => :child(:node(label, map_hints_in(inner, change)))
     :scope(pattern, inner) => :scope(
       Pattern { hints: pattern.hints.map(hint => change(hint)) },
@@ -75,18 +84,23 @@ fn map_hints_in(parts: [Part], change: fn(Str) -> Text) -> List<Part> {
 
 pub fn without_hints(term: Term) -> Term { map_hints(term, _ => "_") }
 
+// Leaves out all that equality ignores.
+pub fn without_hints_or_lines(term: Term) -> Term {
+  map_leaves(without_hints(term), (variable, _, _) => :variable(variable, 0))
+}
+
 // Substitutes in a named term. It first gives every bound variable a prime, which no free name in
 // these tests has, so that plain replacement can't capture.
 pub fn substitute(term: Term, values: Map<Name, Term>) -> Term {
   primed = map_variables(term, (variable, scopes) => match variable {
     :free(name) if look_up(variable, scopes) is :bound(_) =>
-      :variable(:free(Name { spelling: "{name.spelling}'" }))
-    else => :variable(variable)
+      :free(Name { spelling: "{name.spelling}'" })
+    else => variable
   })
 
-  map_variables(map_hints(primed, hint => "{hint}'"), (variable, _) => match variable {
+  map_leaves(map_hints(primed, hint => "{hint}'"), (variable, line, _) => match variable {
     :free(name) if values.get(name) is some(value) => value
-    else => :variable(variable)
+    else => :variable(variable, line)
   })
 }
 
@@ -110,7 +124,10 @@ pub fn random_name(edit rng: Rng) -> Name {
 }
 
 pub fn random_named(edit rng: Rng, height: Int = 5) -> Term {
-  if height <= 0 or rng.chance(0.2) { return :variable(:free(random_name(edit rng))) }
+  if height <= 0 or rng.chance(0.2) {
+    return :variable(:free(random_name(edit rng)), rng.below(1000))
+  }
+
   :node(if rng.chance(0.8) { "f" } else { "g" }, random_parts(edit rng, height - 1))
 }
 
@@ -126,7 +143,7 @@ pub fn random_nameless(edit rng: Rng) -> Term { nameless(random_named(edit rng))
 
 // A named term as it's stored when it lies under `scopes`, so that some positions point out of it.
 pub fn nameless_under(scopes: Scopes, term: Term) -> Term {
-  map_variables(term, (variable, inner) => :variable(look_up(variable, scopes + inner)))
+  map_variables(term, (variable, inner) => look_up(variable, scopes + inner))
 }
 
 pub fn random_scopes(edit rng: Rng) -> Scopes {

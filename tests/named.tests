@@ -10,6 +10,7 @@ test bound {
   "fn([x y: [x: x y z] x])" => "fn([x y: [x: ^0.0 ^1.1 z] ^0.0])"
   "fn([x x: x] x)"          => "fn([x x: ^0.1] x)"
   "fn([x: x#1 ^1.0])"       => "fn([x: x#1 ^1.0])"
+  "fn([x: x@1 y@2])"        => "fn([x: ^0.0@1 y@2])"
 }
 
 test "each name is bound to the binder that the model finds" (seed: u32) {

@@ -19,6 +19,8 @@ test shown {
   // A fresh name gives way to a written one, and a bound one to either.
   "f(x#1 y#2 x y#3)"                  => "f(x1 y x y1)"
   "f([x: ^0.0 x#1])"                  => "f([x1: x1 x])"
+  // A variable's node keeps its line.
+  "f([x: ^0.0@1 x#1@2 y@3])"          => "f([x1: x1@1 x@2 y@3])"
 }
 
 test "a reserved word is only kept by a written free name" {
@@ -56,8 +58,8 @@ test "reading a readable term back gives every variable its old meaning" (seed: 
     expect free.all(name => name.serial > 0 or readable.spellings[name] == name.spelling)
 
     expected = model.map_variables(term, (variable, _) => match variable {
-      :free(name) => :variable(:free(Name(readable.spellings[name])))
-      :bound(_) => :variable(variable)
+      :free(name) => :free(Name(readable.spellings[name]))
+      :bound(_) => variable
     })
 
     expect model.without_hints(model.nameless(readable.tree)) == model.without_hints(expected)

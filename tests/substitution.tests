@@ -26,6 +26,13 @@ test "instantiating fills in a whole pattern, and fails if a value is missing" {
   expect body.instantiate([parse("y")]) fails :missing(1)
 }
 
+test "a value keeps its own lines, and so does each position that's renumbered" {
+  value = parse("g(a@1 ^0.0@2)")
+  expect parse("f([y: x@3 y@4])").substitute(Name("x"), value) == parse("f([y: g(a@1 ^1.0@2) y@4])")
+  expect parse("f([y: ^1.0@3 ^0.0@4 ^2.0@5])").instantiate([value])
+    == parse("f([y: g(a@1 ^1.0@2) ^0.0@4 ^1.0@5])")
+}
+
 // In these two, the terms lie under some binders that haven't been opened.
 
 test "substitution agrees with renaming every binder and then replacing" (seed: u32) {

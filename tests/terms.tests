@@ -2,20 +2,25 @@
 // notation for it.
 //
 //   x   x#3   ^1.0         a written name, a fresh name and a position
+//   x@7                    a variable whose node also holds its line, which is otherwise 0
 //   call(f a)              a node with two children
 //   let(a [x y: b c])      a binder of x and y, whose scope is b and c but not a
 
 import binders { Name, Pattern, Position, Syntax, Variable, Visitor }
 
-pub type Term = variable(Variable) | node(Text, List<Part>)
+pub type Term = variable(Variable, Size) | node(Text, List<Part>)
 pub type Part = child(Term) | scope(Pattern, List<Part>)
 
 pub Term is Syntax {
   fn as_variable(self) -> Variable? {
-    if self is :variable(variable) { variable } else { none }
+    if self is :variable(variable, _) { variable } else { none }
   }
 
-  fn from_variable(take variable: Variable) -> Term { :variable(variable) }
+  fn from_variable(take variable: Variable) -> Term { :variable(variable, 0) }
+
+  fn set_variable(edit self, take variable: Variable) {
+    if edit self is :variable(current, _) { current = variable }
+  }
 
   fn map_children(edit self, edit visitor: any Visitor<Term>) {
     if edit self is :node(_, parts) { visit_parts(edit parts, edit visitor) }
@@ -45,7 +50,8 @@ fn visit_parts(edit parts: List<Part>, edit visitor: any Visitor<Term>) {
 Term is Shown {
   fn text(self) -> Text {
     match self {
-      :variable(variable) => "{variable}"
+      :variable(variable, 0) => "{variable}"
+      :variable(variable, line) => "{variable}@{line}"
       :node(label, parts) => "{label}({parts_text(parts)})"
     }
   }
@@ -83,7 +89,8 @@ fn parse_parts(edit tokens: List<Text>) -> List<Part> {
       _ = tokens.pop()
       parts.push(:child(:node(token, parse_parts(edit tokens))))
     } else {
-      parts.push(:child(:variable(parse_variable(token))))
+      (variable, line) = token.cut('@')
+      parts.push(:child(:variable(parse_variable(variable), number(line else "0"))))
     }
   }
 
@@ -107,6 +114,6 @@ pub fn names(text: Str) -> List<Name> { text.words().map(word => parse_name(word
 fn number(digits: Str) -> Size { Size(digits.to_int() else panic("expected a number")) }
 
 test "the notation prints as it's read" {
-  text = "let(x#2 [x y: ^0.1 f() [: z]] ^3.0)"
+  text = "let(x#2 [x y: ^0.1@4 f() [: z@5]] ^3.0)"
   expect "{parse(text)}" == text
 }
