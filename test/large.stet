@@ -6,6 +6,15 @@ import ../demo/expr { Expr }
 
 fn name(spelling: Str) -> Expr { :variable(:free(Name(spelling))) }
 
+fn position(depth: Size, index: Size) -> Expr { :variable(:bound(Position { depth, index })) }
+
+// Puts a term under this many binders of x.
+fn nested(depth: Size, take inner: Expr) -> Expr {
+  var term = inner
+  for _ in 0..depth { term = :function(Pattern { hints: ["x"] }, term) }
+  term
+}
+
 // A million nodes: a balanced sum, with a binder of x above each leaf.
 fn balanced(height: Size) -> Expr {
   var term = Expr.function(Pattern { hints: ["x"] }, :add(name("x"), name("free")))
@@ -59,12 +68,25 @@ fn exercise(title: Str, take parsed: Expr) {
 // The worst case for renaming: every binder has the same hint, and all but one have to give it up.
 fn exercise_clashes(depth: Size) {
   Console.print("{depth.with_commas()} nested binders of x")
-  uses = List.filled_by(depth, at => Expr.variable(:bound(Position { depth: at, index: 0 })))
-  var term = Expr.call(:number(0), uses)
-  for _ in 0..depth { term = :function(Pattern { hints: ["x"] }, term) }
+  uses = List.filled_by(depth, at => position(at, 0))
+  term = nested(depth, :call(:number(0), uses))
 
   readable = timed("readable", () => term.readable())
   check("read back", () => readable.tree.bind_names().is_alpha_equal(term))
+}
+
+// Answers that depend on counting every binder, or every variable of a pattern.
+fn exercise_far_ends(size: Size) {
+  Console.print("the far end of {size.with_commas()} binders or variables")
+  outside = position(0, 0)
+  expected = nested(size, position(size, 0))
+  check("substitute", () => nested(size, name("y")).substitute(Name("y"), outside) == expected)
+  check("instantiate", () => expected.instantiate([outside]) == expected)
+  check("is_locally_closed", () => not expected.is_locally_closed())
+
+  shorter = Expr.function(Pattern { hints: List.filled(size, "x") }, outside)
+  longer = Expr.function(Pattern { hints: List.filled(size + 1, "x") }, outside)
+  check("is_alpha_equal", () => not shorter.is_alpha_equal(longer))
 }
 
 fn main() {
@@ -72,6 +94,7 @@ fn main() {
   exercise("100,000 nested binders", deep(100_000))
   exercise("a pattern of 100,000 variables", wide(100_000))
   exercise_clashes(100_000)
+  exercise_far_ends(100_000)
 
   Console.print("opening each of 2,000 nested binders in turn, which is quadratic")
   var supply = Supply.new()

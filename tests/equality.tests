@@ -41,7 +41,7 @@ test "terms are equal exactly when they're the same without their hints" (seed: 
     respelled = model.map_hints(named, hint => if rng.chance(0.2) { "y" } else { hint })
     for (a, b) in [
       (named, respelled),
-      (model.random_named(edit rng, 2), model.random_named(edit rng, 2)),
+      (model.random_bush(edit rng, 2), model.random_bush(edit rng, 2)),
     ] {
       left = model.nameless(a)
       right = model.nameless(b)
@@ -49,4 +49,22 @@ test "terms are equal exactly when they're the same without their hints" (seed: 
         == (model.without_hints_or_lines(left) == model.without_hints_or_lines(right))
     }
   })
+}
+
+test "one small change is noticed, wherever it is" (seed: u32) {
+  model.for_many(seed, (edit rng) => {
+    term = model.random_nameless(edit rng)
+    other = model.near_miss(edit rng, term)
+    expected = model.without_hints_or_lines(term) == model.without_hints_or_lines(other)
+    expect term.is_alpha_equal(other) == expected and other.is_alpha_equal(term) == expected
+  })
+}
+
+test "one more variable in a pattern, or one more child, counts at any size" {
+  for size in 0..300 {
+    pattern = "x ".repeat(size)
+    expect are_equal("f([{pattern}: a])", "f([{"y ".repeat(size)}: a])")
+    expect not are_equal("f([{pattern}: a])", "f([{pattern} x: a])")
+    expect not are_equal("f({"a ".repeat(size)})", "f({"a ".repeat(size + 1)})")
+  }
 }

@@ -20,19 +20,33 @@ pub fn map_variables(term: Term, change: fn(Variable, Scopes) -> Variable) -> Te
 
 // The same, but the answer replaces the variable's whole node.
 fn map_leaves(term: Term, change: fn(Variable, Size, Scopes) -> Term) -> Term {
-  only_child(map_parts([:child(term)], [], change))
+  var changed = copy term, scopes = Scopes()
+  change_leaves(edit changed, edit scopes, change)
+  changed
 }
 
-fn map_parts(
-  parts: [Part],
-  scopes: Scopes,
+fn change_leaves(edit term: Term, edit scopes: Scopes, change: fn(Variable, Size, Scopes) -> Term) {
+  match edit term {
+    :variable(variable, line) => term = change(variable, line, scopes)
+    :node(_, parts) => change_leaves_in(edit parts, edit scopes, change)
+  }
+}
+
+fn change_leaves_in(
+  edit parts: List<Part>,
+  edit scopes: Scopes,
   change: fn(Variable, Size, Scopes) -> Term,
-) -> List<Part> {
-  parts.map(item => match item {
-    :child(:variable(variable, line)) => Part.child(change(variable, line, scopes))
-    :child(:node(label, inner)) => :child(:node(label, map_parts(inner, scopes, change)))
-    :scope(pattern, inner) => :scope(pattern, map_parts(inner, scopes + [pattern], change))
-  })
+) {
+  for edit item in parts {
+    match edit item {
+      :child(inner) => change_leaves(edit inner, edit scopes, change)
+      :scope(pattern, inner) => {
+        scopes.push(pattern)
+        change_leaves_in(edit inner, edit scopes, change)
+        _ = scopes.pop()
+      }
+    }
+  }
 }
 
 pub fn only_child(parts: [Part]) -> Term {
@@ -54,6 +68,22 @@ fn look_up(variable: Variable, scopes: Scopes) -> Variable {
   }
 
   variable
+}
+
+// Returns the positions that have no binder in the term, or no place in its pattern, in order.
+pub fn unbound_positions(term: Term) -> List<Position> {
+  var found = List<Position>()
+  _ = map_variables(term, (variable, scopes) => {
+    if variable is :bound(position) {
+      has_binder = position.depth < scopes.size
+        and position.index < scopes[scopes.size - 1 - position.depth].hints.size
+      if not has_binder { found.push(position) }
+    }
+
+    variable
+  })
+
+  found
 }
 
 pub fn free_names(term: Term) -> List<Name> {
@@ -110,42 +140,156 @@ const spellings: List<Text> = ["x", "x", "x", "y", "y", "z", "x1", "x2", "x1_1"]
 // Runs `check` many times, with numbers that `seed` decides.
 pub fn for_many(seed: u32, check: fn(edit Rng)) {
   var rng = random.new(seed)
-  for _ in 0..40 { check(edit rng) }
+  for _ in 0..42 { check(edit rng) }
 }
 
 pub fn random_spelling(edit rng: Rng) -> Text { spellings[rng.below(spellings.size)] }
 
+// One of many spellings, which a binder can keep without being shadowed at once.
+fn rare_spelling(edit rng: Rng) -> Text { "v{rng.below(200)}" }
+
 pub fn random_pattern(edit rng: Rng) -> Pattern {
+  if rng.chance(0.1) { long_pattern(edit rng) } else { short_pattern(edit rng) }
+}
+
+fn short_pattern(edit rng: Rng) -> Pattern {
   Pattern { hints: List.filled_by(rng.below(4), _ => random_spelling(edit rng)) }
+}
+
+fn long_pattern(edit rng: Rng) -> Pattern { sparse_pattern(edit rng, rng.between(4, 80)) }
+
+fn sparse_pattern(edit rng: Rng, size: Int) -> Pattern {
+  Pattern {
+    hints: List.filled_by(size, _ => if rng.chance(0.02) {
+      random_spelling(edit rng)
+    } else {
+      rare_spelling(edit rng)
+    }),
+  }
 }
 
 pub fn random_name(edit rng: Rng) -> Name {
   Name { spelling: random_spelling(edit rng), serial: max(rng.below(12) - 9, 0) }
 }
 
-pub fn random_named(edit rng: Rng, height: Int = 5) -> Term {
-  if height <= 0 or rng.chance(0.2) {
-    return :variable(:free(random_name(edit rng)), rng.below(1000))
-  }
+pub fn random_named(edit rng: Rng) -> Term {
+  if rng.chance(0.05) { random_tower(edit rng) } else { random_bush(edit rng, 5) }
+}
 
+// A shallow term with short patterns, which is full of shadowing.
+pub fn random_bush(edit rng: Rng, height: Int) -> Term {
+  if height <= 0 or rng.chance(0.2) { return on_any_line(edit rng, random_name(edit rng)) }
   :node(if rng.chance(0.8) { "f" } else { "g" }, random_parts(edit rng, height - 1))
 }
 
 fn random_parts(edit rng: Rng, height: Int) -> List<Part> {
   List.filled_by(rng.below(4), _ => if height > 0 and rng.chance(0.5) {
-    Part.scope(random_pattern(edit rng), random_parts(edit rng, height - 1))
+    Part.scope(short_pattern(edit rng), random_parts(edit rng, height - 1))
   } else {
-    :child(random_named(edit rng, height))
+    :child(random_bush(edit rng, height))
   })
 }
+
+// Up to 100 nested binders, some with long patterns, whose variables are used far below them.
+fn random_tower(edit rng: Rng) -> Term {
+  var parts = random_leaves(edit rng, 40)
+  for _ in 0..rng.between(1, 100) {
+    pattern = if rng.chance(0.03) {
+      long_pattern(edit rng)
+    } else {
+      sparse_pattern(edit rng, rng.below(3))
+    }
+
+    inner = replace(edit parts, random_leaves(edit rng, 2))
+    parts.push(:scope(pattern, inner))
+    parts.append(random_leaves(edit rng, 2))
+    if rng.chance(0.7) { parts = [:child(:node("f", parts))] }
+  }
+
+  :node("f", parts)
+}
+
+fn random_leaves(edit rng: Rng, limit: Int) -> List<Part> {
+  List.filled_by(rng.below(limit), _ => {
+    name = if rng.chance(0.5) { random_name(edit rng) } else { Name(rare_spelling(edit rng)) }
+    Part.child(on_any_line(edit rng, name))
+  })
+}
+
+fn on_any_line(edit rng: Rng, take name: Name) -> Term { :variable(:free(name), rng.below(1000)) }
 
 pub fn random_nameless(edit rng: Rng) -> Term { nameless(random_named(edit rng)) }
 
 // A named term as it's stored when it lies under `scopes`, so that some positions point out of it.
 pub fn nameless_under(scopes: Scopes, term: Term) -> Term {
-  map_variables(term, (variable, inner) => look_up(variable, scopes + inner))
+  var changed = copy term, around = copy scopes
+  change_leaves(
+    edit changed,
+    edit around,
+    (variable, line, all) => :variable(look_up(variable, all), line),
+  )
+  changed
 }
 
 pub fn random_scopes(edit rng: Rng) -> Scopes {
-  List.filled_by(rng.below(3), _ => random_pattern(edit rng))
+  var scopes = List.filled_by(rng.below(3), _ => random_pattern(edit rng))
+  if rng.chance(0.05) {
+    for _ in 0..rng.below(50) { scopes.push(sparse_pattern(edit rng, 1)) }
+  }
+
+  scopes
+}
+
+// Makes one small change anywhere in a term, to a variable, a label, a pattern's size, a node's
+// children or the end of a scope. The result may have positions that point nowhere.
+pub fn near_miss(edit rng: Rng, term: Term) -> Term {
+  var parts: List<Part> = [:child(term)], countdown = rng.below(count_parts(parts))
+  change_one(edit rng, edit parts, edit countdown)
+  if parts.size == 1 { only_child(parts) } else { :node("f", parts) }
+}
+
+fn count_parts(parts: [Part]) -> Int {
+  parts.sum(item => match item {
+    :child(:variable(_, _)) => 1
+    :child(:node(_, inner)) | :scope(_, inner) => 1 + count_parts(inner)
+  })
+}
+
+// Changes the part at which `countdown` reaches 0.
+fn change_one(edit rng: Rng, edit parts: List<Part>, edit countdown: Int) {
+  for at in 0..parts.size {
+    countdown -= 1
+    if countdown < 0 {
+      parts = parts[..at] + changed(edit rng, parts[at]) + parts[at + 1..]
+      return
+    }
+
+    match edit parts[at] {
+      :child(:variable(_, _)) => {}
+      :child(:node(_, inner)) | :scope(_, inner) => change_one(edit rng, edit inner, edit countdown)
+    }
+
+    if countdown < 0 { return }
+  }
+}
+
+fn changed(edit rng: Rng, item: Part) -> List<Part> {
+  match (item, rng.below(3)) {
+    (:child(_), 0) => []
+    (:child(:variable(:free(name), line)), _) => [
+      :child(:variable(:free(Name { ..name, serial: name.serial + 1 }), line)),
+    ]
+    (:child(:variable(:bound(position), line)), 1) => [
+      :child(:variable(:bound(Position { ..position, depth: position.depth + 1 }), line)),
+    ]
+    (:child(:variable(:bound(position), line)), _) => [
+      :child(:variable(:bound(Position { ..position, index: position.index + 1 }), line)),
+    ]
+    (:child(:node(label, inner)), _) => [:child(:node("{label}2", inner))]
+    (:scope(pattern, inner), 0) => [:scope(Pattern { hints: pattern.hints + ["x"] }, inner)]
+    (:scope(pattern, inner), 1) => [
+      :scope(Pattern { hints: pattern.hints.first_items(max(pattern.hints.size - 1, 0)) }, inner),
+    ]
+    (:scope(pattern, inner), _) => [Part.scope(pattern, [])] + inner
+  }
 }

@@ -39,3 +39,26 @@ test "the queries agree with the model" (seed: u32) {
     expect term.is_locally_closed()
   })
 }
+
+test "a position that points nowhere is found, wherever it is" (seed: u32) {
+  model.for_many(seed, (edit rng) => {
+    term = model.near_miss(edit rng, model.random_nameless(edit rng))
+    expect term.is_locally_closed() == model.unbound_positions(term).is_empty()
+    if model.unbound_positions(term).first() is some(position) {
+      expect term.readable() fails :unbound(position)
+    } else {
+      expect term.readable() succeeds
+    }
+  })
+}
+
+test "a position just past the last binder or variable points nowhere, at any size" {
+  for size in 1..300 {
+    pattern = "x ".repeat(size)
+    expect is_locally_closed("f([{pattern}: ^0.{size - 1}])")
+    expect not is_locally_closed("f([{pattern}: ^0.{size}])")
+    expect parse("f([{pattern}: ^0.{size}])").readable() fails :unbound(_)
+    expect is_locally_closed(terms.nested(size, "^{size - 1}.0"))
+    expect not is_locally_closed(terms.nested(size, "^{size}.0"))
+  }
+}

@@ -33,6 +33,15 @@ test "a value keeps its own lines, and so does each position that's renumbered" 
     == parse("f([y: g(a@1 ^1.0@2) ^0.0@4 ^1.0@5])")
 }
 
+test "a position that points out of a value isn't captured, at any depth" {
+  value = parse("g(^0.0 [a: ^0.0 ^1.0])")
+  for depth in 0..300 {
+    expected = parse(terms.nested(depth, "g(^{depth}.0 [a: ^0.0 ^{depth + 1}.0])"))
+    expect parse(terms.nested(depth, "x")).substitute(Name("x"), value) == expected
+    expect parse(terms.nested(depth, "^{depth}.0")).instantiate([value]) == expected
+  }
+}
+
 // In these two, the terms lie under some binders that haven't been opened.
 
 test "substitution agrees with renaming every binder and then replacing" (seed: u32) {
@@ -42,7 +51,7 @@ test "substitution agrees with renaming every binder and then replacing" (seed: 
     var named = Map<Name, Term>(), values = Map<Name, Term>()
     for name in model.free_names(model.nameless_under(scopes, term)) {
       if rng.chance(0.3) { continue }
-      named[name] = model.random_named(edit rng, 3)
+      named[name] = model.random_bush(edit rng, 3)
       values[name] = model.nameless_under(scopes, named[name])
     }
 
@@ -59,7 +68,7 @@ test "instantiating agrees with substituting for the pattern's names" (seed: u32
     body = model.random_named(edit rng)
     var named = Map<Name, Term>(), values = List<Term>()
     for hint in pattern.hints {
-      named[Name(hint)] = model.random_named(edit rng, 3)
+      named[Name(hint)] = model.random_bush(edit rng, 3)
       values.push(model.nameless_under(scopes, named[Name(hint)]))
     }
 

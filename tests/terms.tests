@@ -108,6 +108,11 @@ fn parse_name(token: Str) -> Name {
   Name { spelling, serial: number(serial else "0") }
 }
 
+// Writes a term that has `inner` under this many binders.
+pub fn nested(depth: Size, inner: Str) -> Text {
+  "f({"[y: ".repeat(depth)}{inner}{"]".repeat(depth)})"
+}
+
 // Reads names that are separated by spaces.
 pub fn names(text: Str) -> List<Name> { text.words().map(word => parse_name(word)) }
 
