@@ -105,9 +105,11 @@ A child lies under each binder that its node has entered and not yet left.
 | A telescope, as in `(A: Type) (x: A)` | `child(type)` and `enter(pattern)` for each, and then `child(body)` and a `leave()` for each |
 
 The children needn't be direct fields, so `map_children` can reach them through your other types,
-lists and `Frozen` values. A variable has no children. If its node holds more, such as a source
-location, write `set_variable` too, or opening and closing will drop that. Variables and patterns
-can be saved with your tree, as JSON or bytes.
+lists and `Frozen` values. Variables and patterns can be saved with your tree, as JSON or bytes.
+
+A variable has no children, so write `(x : A)` as a node whose children are `x` and `A`. If a
+variable's node holds more, such as a source location, write `set_variable` too, or the calls will
+drop that.
 
 ## Cost
 
@@ -144,4 +146,4 @@ compared with slow, textbook versions on random terms that are full of shadowing
 (tests/model.tests).
 
 Each walk but equality's checks that your `map_children` leaves every binder that it enters, and
-panics if not. Nothing checks that it reports every child.
+panics if not. Every call panics at a variable that reports a child. Nothing checks that it reports every child.

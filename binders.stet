@@ -39,7 +39,8 @@ pub type BindingError =
 
 // What this package needs to know about your tree.
 pub trait Syntax: Owned + Copy {
-  // Returns the variable that this node is, if it's one. A variable has no children.
+  // Returns the variable that this node is, if it's one. A variable has no children, and an
+  // operation panics if `map_children` reports one.
   as_variable(self) -> Variable? uses nothing
 
   // Builds the node for a variable.

@@ -27,7 +27,7 @@ type Dismantler<T> { pending: List<T>, shape: List<Report> = [] }
 fn Dismantler.next_node<T: Syntax>(edit self) -> T? {
   var node = try @pending.pop()
   @shape.clear()
-  node.map_children(edit self)
+  if node.as_variable() is none { node.map_children(edit self) } else { check_is_leaf(edit node) }
   node
 }
 

@@ -1,14 +1,24 @@
-import binders { Pattern, Syntax, Variable, Visitor }
+import binders { BindingError, Name, Pattern, Syntax, Variable, Visitor }
 import runtime
 import sim
 import tasks
 
 // A tree whose traversal is wrong in each way that the walk can notice.
-type Faulty = variable(Variable) | never_leaves(Pattern) | only_leaves | binder(Pattern, Faulty)
+type Faulty =
+  | variable(Variable)
+  | binder(Pattern, Faulty)
+  | never_leaves(Pattern)
+  | only_leaves
+  // These two are variables as well.
+  | typed(Variable, Faulty)
+  | declaring(Variable, Pattern)
 
 Faulty is Syntax {
   fn as_variable(self) -> Variable? {
-    if self is :variable(variable) { variable } else { none }
+    match self {
+      :variable(variable) | :typed(variable, _) | :declaring(variable, _) => variable
+      else => none
+    }
   }
 
   fn from_variable(take variable: Variable) -> Faulty { :variable(variable) }
@@ -19,24 +29,67 @@ Faulty is Syntax {
       :never_leaves(pattern) => visitor.enter(edit pattern)
       :only_leaves => visitor.leave()
       :binder(pattern, body) => visitor.under(edit pattern, edit body)
+      :typed(_, annotation) => visitor.child(edit annotation)
+      :declaring(_, pattern) => {
+        visitor.enter(edit pattern)
+        visitor.leave()
+      }
     }
   }
 
   fn same_node(self, other: Faulty) -> Bool { self == other }
 }
 
-fn why_it_stops(term: Faulty) -> Text {
-  _ = tasks.isolated(() => term.free_names()) catch _ {
-    return runtime.last_stop()?.message else ""
+type Operation =
+  | open
+  | close
+  | instantiate
+  | substitute
+  | bind_names
+  | readable
+  | free_names
+  | has_free
+  | is_locally_closed
+  | is_alpha_equal
+
+fn run(operation: Operation, term: Faulty) fails BindingError {
+  other = Name("other")
+  match operation {
+    :open => _ = term.open([other])
+    :close => _ = term.close([other])
+    :instantiate => _ = term.instantiate([])
+    :substitute => _ = term.substitute(other, variable("value"))
+    :bind_names => _ = term.bind_names()
+    :readable => _ = term.readable()
+    :free_names => _ = term.free_names()
+    :has_free => _ = term.has_free(other)
+    :is_locally_closed => _ = term.is_locally_closed()
+    :is_alpha_equal => _ = term.is_alpha_equal(term)
   }
+}
+
+fn variable(spelling: Str) -> Faulty { :variable(:free(Name(spelling))) }
+
+fn why_it_stops(operation: Operation, term: Faulty) -> Text {
+  tasks.isolated(() => run(operation, term)) catch _ { return runtime.last_stop()?.message else "" }
 
   "it didn't stop"
 }
 
 test "a traversal with unbalanced scopes stops, and says why" {
   sim.allow_panics(3)
+  operation = each(Operation.all.filter(operation => operation != :is_alpha_equal))
   pattern = Pattern { hints: ["x"] }
-  expect why_it_stops(:never_leaves(pattern)).contains("didn't leave a binder that it entered")
-  expect why_it_stops(:only_leaves).contains("left a binder that it hadn't entered")
-  expect why_it_stops(:binder(pattern, :only_leaves)).contains("that it hadn't entered")
+  expect why_it_stops(operation, :never_leaves(pattern))
+    .contains("didn't leave a binder that it entered")
+  expect why_it_stops(operation, :only_leaves).contains("left a binder that it hadn't entered")
+  expect why_it_stops(operation, :binder(pattern, :only_leaves)).contains("that it hadn't entered")
+}
+
+test "every operation stops at a variable that reports a child or a binder" {
+  sim.allow_panics(1)
+  x = Variable.free(Name("x"))
+  faulty = each(Faulty.typed(x, variable("A")), Faulty.declaring(x, Pattern { hints: ["y"] }))
+  term = Faulty.binder(Pattern { hints: ["A"] }, faulty)
+  expect why_it_stops(each(Operation.all), term).contains("a child or a binder for a variable")
 }
