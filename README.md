@@ -104,6 +104,9 @@ A child lies under each binder that its node has entered and not yet left.
 | A recursive `let`, or a query's columns | `enter(pattern)`, `child` for everything in scope, and `leave()`. Open and close each child with the same names. |
 | A telescope, as in `(A: Type) (x: A)` | `child(type)` and `enter(pattern)` for each, and then `child(body)` and a `leave()` for each |
 
+Hand over each pattern once. `under(pattern, value)` and then `under(pattern, body)` would describe
+two binders that share their spellings, so `readable` panics at that.
+
 The children needn't be direct fields, so `map_children` can reach them through your other types,
 lists and `Frozen` values. Variables and patterns can be saved with your tree, as JSON or bytes.
 
@@ -146,4 +149,5 @@ compared with slow, textbook versions on random terms that are full of shadowing
 (tests/model.tests).
 
 Each walk but equality's checks that your `map_children` leaves every binder that it enters, and
-panics if not. Every call panics at a variable that reports a child. Nothing checks that it reports every child.
+panics if not. Every call panics at a variable that reports a child, and `readable` panics at a
+pattern that's handed over twice. Nothing checks that it reports every child.

@@ -73,7 +73,8 @@ pub trait Visitor<T> {
   leave(edit self) uses nothing
 }
 
-// Visits a binder whose scope is a single child.
+// Visits a binder whose scope is a single child. If it has several, don't call this for each, which
+// would hand over the pattern twice. Put them all between one `enter` and its `leave`.
 pub fn Visitor.under(edit self, edit pattern: Pattern, edit body: T) {
   @enter(edit pattern)
   @child(edit body)

@@ -58,6 +58,12 @@ fn Numbering.find(self, position: Position) -> Size? {
   if position.index < scope.count { scope.first + position.index } else { none }
 }
 
+// What stands in place of a hint between the two walks. A pattern that's handed over twice would
+// get two sets of spellings and have room for one, and its stamps give that away.
+fn stamp(number: Size) -> Text { "v{number}" }
+
+const pattern_not_kept = "map_children handed over a pattern twice, or dropped a change to it"
+
 // The first walk, which notes when each variable is in scope and when it's mentioned.
 type Survey {
   // The free variables count as declared at time 0, by one pattern around everything.
@@ -82,7 +88,8 @@ Survey is Pass {
 
   fn enter(edit self, edit pattern: Pattern) {
     @numbering.enter(pattern)
-    for hint in pattern.hints {
+    for edit slot in pattern.hints {
+      hint = replace(edit slot, stamp(@bound.size))
       @bound.push(spellings.Usage { hint, start: @time, end: @time + 1, mentions: [@time] })
     }
 
@@ -120,7 +127,12 @@ Respelling is Pass {
   }
 
   fn enter(edit self, edit pattern: Pattern) {
-    for index, edit hint in pattern.hints { hint = copy @bound[@numbering.count + index] }
+    for index, edit slot in pattern.hints {
+      number = @numbering.count + index
+      if slot != stamp(number) { panic(pattern_not_kept) }
+      slot = copy @bound[number]
+    }
+
     @numbering.enter(pattern)
   }
 

@@ -19,6 +19,8 @@ test shown {
   // A fresh name gives way to a written one, and a bound one to either.
   "f(x#1 y#2 x y#3)"                  => "f(x1 y x y1)"
   "f([x: ^0.0 x#1])"                  => "f([x1: x1 x])"
+  // A recursive let has one binder around its value and its body.
+  "letrec([f: call(^0.0 f) ^0.0])"    => "letrec([f1: call(f1 f) f1])"
   // A variable's node keeps its line.
   "f([x: ^0.0@1 x#1@2 y@3])"          => "f([x1: x1@1 x@2 y@3])"
 }

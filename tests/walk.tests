@@ -1,4 +1,4 @@
-import binders { BindingError, Name, Pattern, Syntax, Variable, Visitor }
+import binders { BindingError, Name, Pattern, Position, Syntax, Variable, Visitor }
 import runtime
 import sim
 import tasks
@@ -9,6 +9,10 @@ type Faulty =
   | binder(Pattern, Faulty)
   | never_leaves(Pattern)
   | only_leaves
+  | apply(Faulty, Faulty)
+  // A recursive let, which hands over its pattern for its value and again for its body.
+  | letrec(Pattern, Faulty, Faulty)
+  | hands_over_a_copy(Pattern, Faulty)
   // These two are variables as well.
   | typed(Variable, Faulty)
   | declaring(Variable, Pattern)
@@ -29,6 +33,18 @@ Faulty is Syntax {
       :never_leaves(pattern) => visitor.enter(edit pattern)
       :only_leaves => visitor.leave()
       :binder(pattern, body) => visitor.under(edit pattern, edit body)
+      :apply(function, argument) => {
+        visitor.child(edit function)
+        visitor.child(edit argument)
+      }
+      :letrec(pattern, value, body) => {
+        visitor.under(edit pattern, edit value)
+        visitor.under(edit pattern, edit body)
+      }
+      :hands_over_a_copy(pattern, body) => {
+        var scratch = copy pattern
+        visitor.under(edit scratch, edit body)
+      }
       :typed(_, annotation) => visitor.child(edit annotation)
       :declaring(_, pattern) => {
         visitor.enter(edit pattern)
@@ -92,4 +108,24 @@ test "every operation stops at a variable that reports a child or a binder" {
   faulty = each(Faulty.typed(x, variable("A")), Faulty.declaring(x, Pattern { hints: ["y"] }))
   term = Faulty.binder(Pattern { hints: ["A"] }, faulty)
   expect why_it_stops(each(Operation.all), term).contains("a child or a binder for a variable")
+}
+
+test "renaming stops at a pattern that's handed over twice, whether or not it clashes" {
+  sim.allow_panics(1)
+  f = variable("f")
+  pattern = Pattern { hints: ["f"] }
+  term = Faulty.letrec(pattern, :apply(f, variable("g")), f).bind_names()
+
+  // The other operations don't write hints, so they're right even so.
+  own = Faulty.variable(:bound(Position { depth: 0, index: 0 }))
+  value = variable(each("f", "h"))
+  substituted = term.substitute(Name("g"), value)
+  expect substituted == :letrec(pattern, :apply(own, value), own)
+  expect why_it_stops(:readable, substituted).contains("handed over a pattern twice")
+}
+
+test "renaming stops if a pattern's new spellings would be dropped" {
+  sim.allow_panics(1)
+  term = Faulty.hands_over_a_copy(Pattern { hints: ["x"] }, variable("x"))
+  expect why_it_stops(:readable, term).contains("dropped a change to it")
 }
