@@ -11,7 +11,7 @@ import json { Json }
 import ./src/spellings
 
 part src/walk, src/queries, src/supply, src/binding, src/substitution, src/equality
-part src/named, src/readable, src/laws
+part src/named, src/readable, src/sample, src/meaning, src/laws, proofs/lemmas
 
 // The name of a free variable. Its serial is 0 if a person wrote it, and otherwise tells it apart
 // from other names that have the same spelling.
@@ -59,6 +59,9 @@ pub trait Syntax: Owned + Copy {
   // Compares two nodes apart from their children. Both come with their hints blank and with one
   // placeholder for every child, so `self == other` will do unless there's more to ignore.
   same_node(self, other: Self) -> Bool uses nothing
+
+  // Leave this out. It lets the package's proofs recognize the tree that they're about.
+  spec as_sample(self) -> Sample? { none }
 }
 
 // How `map_children` reports a node's children, and which of them lie under a binder.

@@ -19,6 +19,7 @@ pub Expr is Syntax {
   fn from_variable(take variable: Variable) -> Expr { :variable(variable) }
   fn same_node(self, other: Expr) -> Bool { self == other }
 
+  // allow(may-not-terminate): the visitor is only given parts of this node.
   fn map_children(edit self, edit visitor: any Visitor<Expr>) {
     match edit self {
       :variable(_) | :number(_) => {}

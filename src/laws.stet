@@ -1,5 +1,5 @@
-// Laws about what opening and closing do to each variable of a body, at any depth. These
-// functions are only here for their claims.
+// Laws that callers rely on. These functions are only here for their claims, and to have the
+// generic operations proved for Sample.
 
 part of binders
 
@@ -29,4 +29,32 @@ fn close_then_open(variable: Variable, depth: Size, names: [Name]) -> Variable f
 
   places = places_of(names)
   opened(closed(variable, depth, places), depth, names, places)
+}
+
+// Substituting loses no variable to a binder, and makes none up.
+fn substitute_captures_nothing(term: Sample, name: Name, value: Sample) -> Sample {
+  claim every referent: Referent {
+    result.meaning().refers_to(referent)
+      == ((term.meaning().refers_to(referent) and referent != :free(name))
+        or (term.meaning().refers_to(:free(name)) and value.meaning().refers_to(referent)))
+  } by {
+    referents_after_substituting(term.meaning(), name, value.meaning(), referent)
+  }
+
+  term.substitute(name, value)
+}
+
+// Whatever a value refers to, it still does once it has been put in a body.
+fn instantiate_captures_nothing(body: Sample, values: [Sample], index: Size) -> Sample
+    fails BindingError {
+  require index < values.size
+
+  claim if succeeds and body.meaning().refers_to(:outer(0, index)) {
+    every referent: Referent {
+      if values[index].meaning().refers_to(referent) { result.meaning().refers_to(referent) }
+    }
+  }
+
+  proof referents_after_instantiating(body.meaning(), values, index)
+  body.instantiate(values)
 }

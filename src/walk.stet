@@ -9,6 +9,10 @@ trait Pass<T: Syntax> {
 
   enter(edit self, edit _pattern: Pattern) uses nothing {}
   leave(edit self) uses nothing {}
+
+  // What the pass has done, once it has been over a part of a term that's `depth` binders inside
+  // it. `before` is the pass as it was, and the part has changed from `was` to `now`.
+  spec has_walked(self, _before: Self, _was: Sample, _now: Sample, _depth: Int) -> Bool { true }
 }
 
 // Takes the pass over the whole term, and returns it with whatever it has gathered.
@@ -39,14 +43,23 @@ const left_too_few = "map_children didn't leave a binder that it entered"
 Walker<T: Syntax, P: Pass<T>> is Visitor<T> {
   // allow(may-not-terminate): `map_children` only hands over parts of a node, and trees are finite.
   fn child(edit self, edit term: T) {
+    claim @depth == old @depth and @entered == old @entered
+
+    // This can't hold for every `map_children`, so it's proved for the trees in use. The prover
+    // tries it for all trees if a generic caller has no claim of its own, even a pass's `variable`.
+    claim if (old term).is_sample() {
+      @pass.has_walked(old @pass, (old term).sample(), term.sample(), @depth)
+    }
+
     if term.as_variable() is some(variable) {
       check_is_leaf(edit term)
       return @pass.variable(edit term, variable, @depth)
     }
 
+    depth = @depth
     entered_by_parent = replace(edit @entered, 0)
     term.map_children(edit self)
-    if @entered > 0 { panic(left_too_few) }
+    if @depth != depth { panic(left_too_few) }
     @entered = entered_by_parent
   }
 
