@@ -28,3 +28,21 @@ proof fn referents_after_instantiating(meaning: Meaning, values: [Sample], index
     }
   }
 }
+
+proof fn meaning_decides_term(a: Sample, b: Sample, depth: Int) {
+  require meaning_at(a, depth) == meaning_at(b, depth)
+
+  claim a == b
+}
+
+proof fn closing_undoes_opening(body: Sample, depth: Int, names: [Name]) {
+  require meaning_at(body, depth).can_open(names)
+
+  claim meaning_at(body, depth).opened(names).closed(names) == meaning_at(body, depth)
+}
+
+proof fn opening_undoes_closing(term: Sample, depth: Int, names: [Name]) {
+  claim meaning_at(term, depth).closed(names).fits(names.size)
+  claim meaning_at(term, depth).closed(names).avoids(names)
+  claim meaning_at(term, depth).closed(names).opened(names) == meaning_at(term, depth)
+}

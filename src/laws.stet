@@ -3,12 +3,6 @@
 
 part of binders
 
-spec fn are_distinct(names: [Name]) -> Bool {
-  every i in 0..names.size {
-    every j in 0..i { names[i] != names[j] }
-  }
-}
-
 // Opening with distinct names accepts a variable unless it's one of them, or is the binder's and
 // has no name. Whenever it accepts one, closing gives it back.
 fn open_then_close(variable: Variable, depth: Size, names: [Name]) -> Variable fails BindingError {
@@ -29,6 +23,26 @@ fn close_then_open(variable: Variable, depth: Size, names: [Name]) -> Variable f
 
   places = places_of(names)
   opened(closed(variable, depth, places), depth, names, places)
+}
+
+// The same two laws, for whole terms.
+fn open_then_close_term(body: Sample, names: [Name]) -> Sample fails BindingError {
+  claim if succeeds { result == body }
+
+  reclosed = body.open(names).close(names)
+  proof closing_undoes_opening(body, 0, names)
+  proof meaning_decides_term(reclosed, body, 0)
+  reclosed
+}
+
+fn close_then_open_term(term: Sample, names: [Name]) -> Sample fails BindingError {
+  claim fails == not are_distinct(names)
+  claim if succeeds { result == term }
+
+  proof opening_undoes_closing(term, 0, names)
+  reopened = term.close(names).open(names)
+  proof meaning_decides_term(reopened, term, 0)
+  reopened
 }
 
 // Substituting loses no variable to a binder, and makes none up.

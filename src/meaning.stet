@@ -86,3 +86,43 @@ spec fn Meaning.with_pattern_as<T: Syntax>(self, values: [T]) -> Meaning {
     :binder(pattern, body) => :binder(pattern, body.with_pattern_as(values))
   }
 }
+
+// Whether `open` should accept these names for a body.
+spec fn Meaning.can_open(self, names: [Name]) -> Bool {
+  are_distinct(names) and @fits(names.size) and @avoids(names)
+}
+
+spec fn are_distinct(names: [Name]) -> Bool {
+  every i in 0..names.size {
+    every j in 0..i { names[i] != names[j] }
+  }
+}
+
+spec fn Meaning.avoids(self, names: [Name]) -> Bool {
+  every name in names { not @refers_to(:free(name)) }
+}
+
+// The variables of the binder just around the body become names, and that binder is gone.
+spec fn Meaning.opened(self, names: [Name]) -> Meaning {
+  match self {
+    :variable(:outer(0, index), extra) if names.get(index) is some(name) =>
+      :variable(:free(name), extra)
+    :variable(:outer(distance, index), extra) => :variable(:outer(distance - 1, index), extra)
+    :variable(_, _) | :leaf(_) => self
+    :pair(left, right) => :pair(left.opened(names), right.opened(names))
+    :binder(pattern, body) => :binder(pattern, body.opened(names))
+  }
+}
+
+// The names become the variables of a new binder just around the term.
+spec fn Meaning.closed(self, names: [Name]) -> Meaning {
+  match self {
+    :variable(:free(name), extra)
+      if names.find_last_where(listed => listed == name) is some(index) =>
+        :variable(:outer(0, index), extra)
+    :variable(:outer(distance, index), extra) => :variable(:outer(distance + 1, index), extra)
+    :variable(_, _) | :leaf(_) => self
+    :pair(left, right) => :pair(left.closed(names), right.closed(names))
+    :binder(pattern, body) => :binder(pattern, body.closed(names))
+  }
+}
