@@ -27,6 +27,7 @@ fn close_then_open(variable: Variable, depth: Size, names: [Name]) -> Variable f
 
 // The same two laws, for whole terms.
 fn open_then_close_term(body: Sample, names: [Name]) -> Sample fails BindingError {
+  claim succeeds == body.meaning().can_open(names)
   claim if succeeds { result == body }
 
   reclosed = body.open(names).close(names)
@@ -43,6 +44,31 @@ fn close_then_open_term(term: Sample, names: [Name]) -> Sample fails BindingErro
   reopened = term.close(names).open(names)
   proof meaning_decides_term(reopened, term, 0)
   reopened
+}
+
+// Going under a binder as README.md says to never fails, and coming back gives the same binder.
+fn reopen(pattern: Pattern, body: Sample, edit supply: Supply) -> Sample fails BindingError {
+  claim succeeds == body.meaning().fits(pattern.hints.size)
+  claim if succeeds {
+    result is :binder(its_pattern, its_body) and its_pattern == pattern and its_body == body
+  }
+
+  supply.avoid(body.free_names())
+  names = supply.fresh_names(pattern)
+  :binder(Pattern.of(names), open_then_close_term(body, names))
+}
+
+// These two have the other queries proved.
+fn sample_has_free(term: Sample, name: Name) -> Bool {
+  claim result == term.meaning().refers_to(:free(name))
+
+  term.has_free(name)
+}
+
+fn sample_is_locally_closed(term: Sample) -> Bool {
+  claim result == term.is_scoped([])
+
+  term.is_locally_closed()
 }
 
 // Substituting loses no variable to a binder, and makes none up.

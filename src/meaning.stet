@@ -126,3 +126,15 @@ spec fn Meaning.closed(self, names: [Name]) -> Meaning {
     :binder(pattern, body) => :binder(pattern, body.closed(names))
   }
 }
+
+// Whether every variable that isn't free has its binder, and a place in that binder's pattern. The
+// term lies inside binders whose patterns have these sizes, outermost first.
+spec fn Sample.is_scoped(self, sizes: [Int]) -> Bool {
+  match self {
+    :variable(:bound(position), _) =>
+      position.depth < sizes.size and position.index < sizes[sizes.size - 1 - position.depth]
+    :variable(:free(_), _) | :leaf(_) => true
+    :pair(left, right) => left.is_scoped(sizes) and right.is_scoped(sizes)
+    :binder(pattern, body) => body.is_scoped(sizes + [pattern.hints.size])
+  }
+}
