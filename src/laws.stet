@@ -98,3 +98,9 @@ fn instantiate_captures_nothing(body: Sample, values: [Sample], index: Size) -> 
   proof referents_after_instantiating(body.meaning(), values, index)
   body.instantiate(values)
 }
+
+fn sample_is_alpha_equal(a: Sample, b: Sample) -> Bool {
+  claim result == a.is_like(b)
+
+  a.is_alpha_equal(b)
+}

@@ -138,3 +138,13 @@ spec fn Sample.is_scoped(self, sizes: [Int]) -> Bool {
     :binder(pattern, body) => body.is_scoped(sizes + [pattern.hints.size])
   }
 }
+
+// Whether two terms are the same apart from the spellings of their hints.
+spec fn Sample.is_like(self, other: Sample) -> Bool {
+  match (self, other) {
+    (:pair(a, b), :pair(c, d)) => a.is_like(c) and b.is_like(d)
+    (:binder(pattern, body), :binder(its_pattern, its_body)) =>
+      pattern.hints.size == its_pattern.hints.size and body.is_like(its_body)
+    else => self == other
+  }
+}
