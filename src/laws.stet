@@ -104,3 +104,9 @@ fn sample_is_alpha_equal(a: Sample, b: Sample) -> Bool {
 
   a.is_alpha_equal(b)
 }
+
+fn sample_bind_names(tree: Sample) -> Sample {
+  claim tree.binds_to(result, [])
+
+  tree.bind_names()
+}

@@ -148,3 +148,33 @@ spec fn Sample.is_like(self, other: Sample) -> Bool {
     else => self == other
   }
 }
+
+// In these, `scopes` has the patterns around a place in a term, outermost first.
+
+spec fn is_declared(spelling: Text, scopes: [Pattern]) -> Bool {
+  any pattern in scopes { pattern.hints.has(spelling) }
+}
+
+// Whether someone who read `spelling` there would take it for this variable of this pattern.
+spec fn is_nearest(spelling: Text, scopes: [Pattern], level: Int, index: Int) -> Bool {
+  0 <= level < scopes.size
+    and scopes[level].hints.get(index) == spelling
+    and (every later in index + 1..scopes[level].hints.size {
+      scopes[level].hints[later] != spelling
+    })
+    and every inner in level + 1..scopes.size { not scopes[inner].hints.has(spelling) }
+}
+
+// Whether `term` is this tree with each written name bound to the nearest binder of its spelling.
+spec fn Sample.binds_to(self, term: Sample, scopes: [Pattern]) -> Bool {
+  match (self, term) {
+    (:variable(:free(name), extra), :variable(variable, its_extra))
+      if name.serial == 0 and is_declared(name.spelling, scopes) => extra == its_extra
+        and variable is :bound(position)
+        and is_nearest(name.spelling, scopes, scopes.size - 1 - position.depth, position.index)
+    (:pair(a, b), :pair(c, d)) => a.binds_to(c, scopes) and b.binds_to(d, scopes)
+    (:binder(pattern, body), :binder(its_pattern, its_body)) =>
+      pattern == its_pattern and body.binds_to(its_body, scopes + [pattern])
+    else => self == term
+  }
+}

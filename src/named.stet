@@ -6,6 +6,8 @@ part of binders
 // this only on a parser's tree or a Readable's: elsewhere hints mean nothing, and this would let
 // them capture free variables.
 pub fn Syntax.bind_names(take self) -> Self {
+  claim if (old self).is_sample() { (old self).sample().binds_to(result.sample(), []) }
+
   var term = self
   _ = walk(edit term, Resolving {})
   term
@@ -20,7 +22,36 @@ type Resolving {
   patterns: List<Pattern> = [],
 }
 
+spec fn Resolving.declarations(self, spelling: Text) -> [Declaration] {
+  @in_scope.get(spelling) else []
+}
+
+// Whether each spelling's last declaration is the one that a reader would find.
+spec fn Resolving.is_current(self) -> Bool {
+  every spelling: Text {
+    if @declarations(spelling).last() is some(last) {
+      is_nearest(spelling, @patterns, last.level, last.index)
+    } else {
+      not is_declared(spelling, @patterns)
+    }
+  }
+}
+
+// Whether taking off the last declaration for each of these hints would leave those in `fewer`.
+spec fn Resolving.has_added(self, hints: [Text], fewer: Resolving) -> Bool {
+  every spelling: Text {
+    all = @declarations(spelling)
+    fewer.declarations(spelling) == all[..max(all.size - hints.count_of(spelling), 0)]
+  }
+}
+
 Resolving is Pass {
+  spec fn has_walked(self, before: Resolving, was: Sample, now: Sample, depth: Int) -> Bool {
+    @patterns == before.patterns
+      and (every spelling: Text { @declarations(spelling) == before.declarations(spelling) })
+      and if before.is_current() and @patterns.size == depth { was.binds_to(now, @patterns) }
+  }
+
   fn variable(edit self, edit node: T, take variable: Variable, depth: Size) {
     :free(Name { spelling, serial: 0 }) = variable else return
     if @in_scope.get(spelling)?.last() is some(nearest) {
@@ -29,7 +60,20 @@ Resolving is Pass {
   }
 
   fn enter(edit self, edit pattern: Pattern) {
+    claim pattern == old pattern and @patterns == old @patterns + [pattern]
+    claim @has_added(pattern.hints, old self)
+    claim if (old self).is_current() { @is_current() }
+
     for index, hint in pattern.hints {
+      invariant @has_added(pattern.hints[..index], old self)
+      invariant every spelling in pattern.hints[..index] {
+        @declarations(spelling).last() is some(last)
+          and last.level == @patterns.size
+          and last.index < index
+          and pattern.hints[last.index] == spelling
+          and every later in last.index + 1..index { pattern.hints[later] != spelling }
+      }
+
       @in_scope.get_or_insert(hint, []).push(Declaration { level: @patterns.size, index })
     }
 
@@ -37,7 +81,15 @@ Resolving is Pass {
   }
 
   fn leave(edit self) {
+    claim (old @patterns).last() is some(left)
+      and @patterns + [left] == old @patterns
+      and (old self).has_added(left.hints, self)
+
     pattern = @patterns.pop() else panic("the walk only leaves a binder that it entered")
-    for hint in pattern.hints { _ = @in_scope[hint].pop() }
+    for index, hint in pattern.hints {
+      invariant (old self).has_added(pattern.hints[..index], self)
+
+      _ = @in_scope[hint].pop()
+    }
   }
 }
