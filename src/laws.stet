@@ -110,3 +110,9 @@ fn sample_bind_names(tree: Sample) -> Sample {
 
   tree.bind_names()
 }
+
+fn sample_readable(term: Sample, reserved: Set<Text>) -> Readable<Sample> fails BindingError {
+  claim if succeeds { term.is_printed_as(result.tree, [], result.spellings) }
+
+  term.readable(reserved)
+}

@@ -178,3 +178,38 @@ spec fn Sample.binds_to(self, term: Sample, scopes: [Pattern]) -> Bool {
     else => self == term
   }
 }
+
+// Whether `tree` is this term with every variable spelled out, so that a reader takes each one for
+// what it is. `scopes` are the tree's own, and `spellings` are those of the free names.
+spec fn Sample.is_printed_as(
+  self,
+  tree: Sample,
+  scopes: [Pattern],
+  spellings: Map<Name, Text>,
+) -> Bool {
+  match (self, tree) {
+    (:variable(variable, extra), :variable(:free(shown), its_extra)) => extra == its_extra
+      and shown.serial == 0
+      and match variable {
+        :free(name) =>
+          spellings.get(name) == shown.spelling and not is_declared(shown.spelling, scopes)
+        :bound(position) =>
+          is_nearest(shown.spelling, scopes, scopes.size - 1 - position.depth, position.index)
+      }
+    (:leaf(label), :leaf(its_label)) => label == its_label
+    (:pair(a, b), :pair(c, d)) =>
+      a.is_printed_as(c, scopes, spellings) and b.is_printed_as(d, scopes, spellings)
+    (:binder(pattern, body), :binder(its_pattern, its_body)) => pattern.hints.size
+        == its_pattern.hints.size
+      and body.is_printed_as(its_body, scopes + [its_pattern], spellings)
+    else => false
+  }
+}
+
+// No two free names are spelled alike, and a written one is spelled as it was written.
+spec fn spells_apart(spellings: Map<Name, Text>) -> Bool {
+  every name, spelling in spellings {
+    (name.serial > 0 or spelling == name.spelling)
+      and every other, its_spelling in spellings { other == name or its_spelling != spelling }
+  }
+}

@@ -16,6 +16,12 @@ pub data Readable<T> {
 // be. It fails if the term isn't locally closed.
 pub fn Syntax.readable(take self, reserved: Set<Text> = Set()) -> Readable<Self>
     fails BindingError {
+  claim if (old self).is_sample() { succeeds == (old self).sample().is_scoped([]) }
+  claim if (old self).is_sample() and succeeds {
+    (old self).sample().is_printed_as(result.tree.sample(), [], result.spellings)
+      and spells_apart(result.spellings)
+  }
+
   var all = readable_together([self], reserved)
   Readable { tree: all.tree.remove(0), spellings: all.spellings }
 }
@@ -26,18 +32,96 @@ pub fn readable_together<T: Syntax>(
   take terms: List<T>,
   reserved: Set<Text> = Set(),
 ) -> Readable<List<T>> fails BindingError {
-  var trees = terms, survey = Survey {}
-  for edit tree in trees { survey = walk(edit tree, survey) }
+  claim if are_samples(old terms) {
+    succeeds == every term in old terms { term.sample().is_scoped([]) }
+  }
+
+  claim if are_samples(old terms) and succeeds {
+    result.tree.size == (old terms).size
+      and spells_apart(result.spellings)
+      and every at, term in old terms {
+        term.sample().is_printed_as(result.tree[at].sample(), [], result.spellings)
+      }
+  }
+
+  var trees = terms
+  survey = survey_all(edit trees)
   if survey.error is some(error) { fail error }
 
-  // Written names go first, so that the others give way to them.
-  names = survey.free.keys().sorted_by(name => name.serial > 0)
-  chosen = spellings.choose(names.map(name => survey.usage_of(name)) + survey.bound, reserved)
+  chosen = survey.choose(reserved)
+  spec stamped = trees
+  respell_all(edit trees, chosen)
+  proof if are_samples(old terms) { all_are_printed(old terms, stamped, trees, survey, chosen) }
+  Readable { tree: trees, spellings: chosen.free }
+}
 
-  var respelling = Respelling { free: Map(), bound: chosen[names.size..] }
-  for at, name in names { respelling.free[name] = chosen[at] }
-  for edit tree in trees { respelling = walk(edit tree, respelling) }
-  Readable { tree: trees, spellings: respelling.free }
+fn survey_all<T: Syntax>(edit trees: List<T>) -> Survey {
+  claim trees.size == (old trees).size
+  claim if are_samples(old trees) { result.has_surveyed_all(old trees, trees) }
+
+  var survey = Survey {}
+  for at, edit tree in trees {
+    invariant if are_samples(old trees) { survey.has_surveyed_all((old trees)[..at], trees[..at]) }
+
+    survey = walk(edit tree, survey)
+  }
+
+  survey
+}
+
+// A spelling for each free name, and for each bound variable by its number.
+type Choice { free: Map<Name, Text>, bound: List<Text> }
+
+fn Survey.choose(self, reserved: Set<Text>) -> Choice {
+  claim if @is_sound() { result.avoids_clashes(self) and spells_apart(result.free) }
+
+  // Written names go first, so that the others give way to them.
+  names = @free.keys().sorted_by(name => name.serial > 0)
+  usages = names.map(name => @usage_of(name)) + @bound
+  var chosen = spellings.choose(usages, reserved)
+  proof if @is_sound() {
+    prove every later, name in names {
+      every earlier in 0..later {
+        names[earlier] != name and spellings.clashes(usages[earlier], usages[later])
+      }
+    }
+
+    prove every later in 0..names.size {
+      every earlier in 0..later { chosen[earlier] != chosen[later] }
+    }
+
+    prove every at, name in names { name.serial > 0 or chosen[at] == name.spelling }
+  }
+
+  bound = chosen.split_off(names.size)
+  var free = Map<Name, Text>()
+  for at, name in names {
+    invariant every i in 0..at { free.get(names[i]) == chosen[i] }
+    invariant every key, spelling in free {
+      any i in 0..at { names[i] == key and chosen[i] == spelling }
+    }
+
+    free[name] = chosen[at]
+  }
+
+  Choice { free, bound }
+}
+
+fn respell_all<T: Syntax>(edit trees: List<T>, chosen: Choice) {
+  claim trees.size == (old trees).size
+  claim if are_samples(old trees) { chosen.has_spelled_all(old trees, trees) }
+
+  var respelling = Respelling { chosen }
+  for at, edit tree in trees {
+    invariant identical(respelling.chosen, chosen)
+    invariant if are_samples(old trees) {
+      chosen.has_spelled_all((old trees)[..at], trees[..at])
+        and respelling.numbering.scopes.size == 0
+        and respelling.numbering.count == total_bound((old trees)[..at])
+    }
+
+    respelling = walk(edit tree, respelling)
+  }
 }
 
 // Numbers the bound variables in the order that a walk meets their patterns.
@@ -75,6 +159,10 @@ type Survey {
 }
 
 Survey is Pass {
+  spec fn has_walked(self, before: Survey, was: Sample, now: Sample, _depth: Int) -> Bool {
+    @has_surveyed(before, was, now)
+  }
+
   fn variable(edit self, edit _node: T, take variable: Variable, _depth: Size) {
     match variable {
       :free(name) => @free.get_or_insert_by(name, () => [0]).push(@time)
@@ -87,6 +175,9 @@ Survey is Pass {
   }
 
   fn enter(edit self, edit pattern: Pattern) {
+    claim pattern.hints.size == (old pattern).hints.size
+      and @has_entered(old self, pattern.hints.size)
+
     @numbering.enter(pattern)
     for edit slot in pattern.hints {
       hint = replace(edit slot, stamp(@bound.size))
@@ -97,6 +188,8 @@ Survey is Pass {
   }
 
   fn leave(edit self) {
+    claim @has_left(old self)
+
     scope = @numbering.leave()
     for edit usage in @bound[scope.first..scope.first + scope.count] { usage.end = @time }
   }
@@ -113,24 +206,35 @@ fn Survey.usage_of(self, name: Name) -> spellings.Usage {
 }
 
 // The second walk, which writes the chosen spellings into the tree.
-type Respelling { free: Map<Name, Text>, bound: [Text], numbering: Numbering = Numbering {} }
+type Respelling { chosen: read Choice, numbering: Numbering = Numbering {} }
 
 Respelling is Pass {
+  spec fn has_walked(self, before: Respelling, was: Sample, now: Sample, _depth: Int) -> Bool {
+    identical(@chosen, before.chosen)
+      and @numbering.scopes == before.numbering.scopes
+      and @numbering.count == before.numbering.count + was.bound_count()
+      and @chosen.has_spelled(was, now, before.numbering.count, @numbering.firsts())
+  }
+
   fn variable(edit self, edit node: T, take variable: Variable, _depth: Size) {
     spelling = match variable {
-      :free(name) => @free[name]
+      :free(name) => @chosen.free[name]
       :bound(position) =>
-        @bound[@numbering.find(position) else panic("the survey found its binder")]
+        @chosen.bound[@numbering.find(position) else panic("the survey found its binder")]
     }
 
     node.set_variable(:free(Name(spelling)))
   }
 
   fn enter(edit self, edit pattern: Pattern) {
+    claim identical(@chosen, old @chosen) and @chosen.spells(pattern, old @numbering.count)
+    claim pattern.hints.size == (old pattern).hints.size
+      and @numbering.has_entered(old @numbering, pattern.hints.size)
+
     for index, edit slot in pattern.hints {
       number = @numbering.count + index
       if slot != stamp(number) { panic(pattern_not_kept) }
-      slot = copy @bound[number]
+      slot = copy @chosen.bound[number]
     }
 
     @numbering.enter(pattern)

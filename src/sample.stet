@@ -38,3 +38,7 @@ spec fn Syntax.sample(self) -> Sample { @as_sample() else :leaf(0) }
 
 // Without this, the claims that depend on those two could be about nothing.
 claim every term: Sample { term.is_sample() and term.sample() == term }
+
+spec fn are_samples<T: Syntax>(terms: [T]) -> Bool {
+  every term in terms { term.is_sample() }
+}

@@ -29,6 +29,10 @@ pub fn choose(usages: [Usage], reserved: Set<Text>) -> List<Text> {
   claim result.size == usages.size
   claim never_captures(usages, result)
   claim keeps_hints(usages, result, reserved)
+  claim every at, spelling in result {
+    spelling == usages[at].hint or every other in usages { spelling != other.hint }
+  }
+
   claim every at, spelling in result { usages[at].is_written or not reserved.has(spelling) }
 
   // A new spelling differs from every hint, so that it never costs another variable its own.
