@@ -368,3 +368,25 @@ proof fn all_are_printed<T: Syntax>(
     )
   }
 }
+
+proof fn reads_back(
+  term: Sample,
+  tree: Sample,
+  reread: Sample,
+  scopes: [Pattern],
+  spelled: Map<Name, Text>,
+) {
+  require term.has_no_fresh_names(), spells_apart(spelled)
+  require term.is_printed_as(tree, scopes, spelled), tree.binds_to(reread, scopes)
+
+  claim reread.is_like(term)
+
+  if (term, tree, reread) is (:pair(a, b), :pair(c, d), :pair(e, f)) {
+    reads_back(a, c, e, scopes, spelled)
+    reads_back(b, d, f, scopes, spelled)
+  }
+
+  if (term, tree, reread) is (:binder(_, a), :binder(pattern, b), :binder(_, c)) {
+    reads_back(a, b, c, scopes + [pattern], spelled)
+  }
+}

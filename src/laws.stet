@@ -111,8 +111,24 @@ fn sample_bind_names(tree: Sample) -> Sample {
   tree.bind_names()
 }
 
-fn sample_readable(term: Sample, reserved: Set<Text>) -> Readable<Sample> fails BindingError {
-  claim if succeeds { term.is_printed_as(result.tree, [], result.spellings) }
+// Printing a term and reading it back gives the same term, apart from hints. A fresh free name
+// would come back as a written one, so this is for terms that have none.
+fn print_then_read(term: Sample, reserved: Set<Text>) -> Sample fails BindingError {
+  claim succeeds == term.is_scoped([])
+  claim if succeeds and term.has_no_fresh_names() { result.is_like(term) }
 
-  term.readable(reserved)
+  printed = term.readable(reserved)
+  Readable { tree, spellings: spelled } = printed
+  reread = tree.bind_names()
+  proof if term.has_no_fresh_names() { reads_back(term, tree, reread, [], spelled) }
+  reread
+}
+
+spec fn Sample.has_no_fresh_names(self) -> Bool {
+  match self {
+    :variable(:free(name), _) => name.serial == 0
+    :variable(:bound(_), _) | :leaf(_) => true
+    :pair(left, right) => left.has_no_fresh_names() and right.has_no_fresh_names()
+    :binder(_, body) => body.has_no_fresh_names()
+  }
 }
