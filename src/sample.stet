@@ -29,7 +29,16 @@ Sample is Syntax {
     }
   }
 
-  fn same_node(self, other: Sample) -> Bool { self == other }
+  // This leaves variables and the sizes of patterns to the package, as a user's may. It would still
+  // see a hint or a child that wasn't blanked.
+  fn same_node(self, other: Sample) -> Bool {
+    match (self, other) {
+      (:variable(_, extra), :variable(_, its_extra)) => extra == its_extra
+      (:binder(a, _), :binder(b, _)) if a.hints.size != b.hints.size => true
+      else => self == other
+    }
+  }
+
   spec fn as_sample(self) -> Sample? { self }
 }
 
