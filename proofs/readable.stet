@@ -52,6 +52,7 @@ spec fn Survey.is_sound(self) -> Bool {
   @numbering.count == @bound.size and @time > 0 and every _, times in @free { times.has(0) }
 }
 
+// Whether the survey has every mention in this part, and the scope of each of its binders.
 spec fn Survey.has_noted(self, term: Sample, time: Int, count: Int, firsts: [Int]) -> Bool {
   match term {
     :variable(:free(name), _) => @free.get(name) is some(times) and is_among(time, times)
@@ -60,12 +61,11 @@ spec fn Survey.has_noted(self, term: Sample, time: Int, count: Int, firsts: [Int
     :leaf(_) => true
     :pair(left, right) => @has_noted(left, time, count, firsts)
       and @has_noted(right, time + left.duration(), count + left.bound_count(), firsts)
-    :binder(pattern, body) => @has_scope(
-      count,
-      count + pattern.hints.size,
-      time,
-      time + 1 + body.duration(),
-    ) and @has_noted(body, time + 1, count + pattern.hints.size, firsts + [count])
+    :binder(pattern, body) => {
+      next = count + pattern.hints.size
+      @has_scope(count, next, time, time + 1 + body.duration())
+        and @has_noted(body, time + 1, next, firsts + [count])
+    }
   }
 }
 
@@ -108,6 +108,8 @@ proof fn notes_are_kept(
   claim later.has_noted(term, time, count, firsts)
 }
 
+// What the first walk does to a part, and to a binder's two ends. These three are opaque so that
+// the walk's proof only has to match them with the two lemmas below, which keeps its search short.
 spec fn Survey.has_surveyed(self, before: Survey, was: Sample, now: Sample) -> Bool {
   opaque
 
@@ -232,6 +234,7 @@ spec fn Choice.avoids_clashes(self, survey: Survey) -> Bool {
   }
 }
 
+// Whether the second walk has written each variable's spelling, by its name or its number.
 spec fn Choice.has_spelled(self, term: Sample, tree: Sample, count: Int, firsts: [Int]) -> Bool {
   match (term, tree) {
     (:variable(variable, extra), :variable(:free(shown), its_extra)) => extra == its_extra
@@ -286,6 +289,8 @@ spec fn Choice.surrounds(
   }
 }
 
+// The main step. A variable could only be misread if a later one of its spelling were in scope
+// where it's mentioned, and the survey would have shown that as a clash.
 proof fn is_printed(
   term: Sample,
   stamped: Sample,

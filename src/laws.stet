@@ -58,7 +58,8 @@ fn reopen(pattern: Pattern, body: Sample, edit supply: Supply) -> Sample fails B
   :binder(Pattern.of(names), open_then_close_term(body, names))
 }
 
-// These two have the other queries proved.
+// Each `sample_` function is the only call of its operation on a Sample. Without it, that
+// operation's claim would be about nothing.
 fn sample_has_free(term: Sample, name: Name) -> Bool {
   claim result == term.meaning().refers_to(:free(name))
 
