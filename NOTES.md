@@ -27,5 +27,7 @@
 - A written free name keeps its spelling even if that's reserved.
 - Spellings are compared byte for byte, so a language that ignores case has to fold it first.
 - `readable` fails on a term that isn't locally closed.
+- The checks on `map_children` don't wait for a wrong answer: `readable` panics at a pattern that's
+  handed over twice even if none of its hints would change.
 - `free_names` lists names in the order that `map_children` first reaches them.
 - Outside `readable`, a fresh name prints as `x#3`, and a position as `^depth.index`.

@@ -129,25 +129,65 @@ as a million of them, panics.
 
 ## What's proved
 
-These are about the calls that return.
+These are about the calls that return. It isn't proved that a call never panics, or that it ends.
+
+**Of whole terms,** at any depth and with patterns of any size. The proofs run the package's real
+code on a tree of its own (src/sample.stet), whose nodes are variables that hold something more,
+leaves, pairs, and binders of one child. They don't cover your tree's four functions.
+
+- Substituting and instantiating put each value in just where its variable was. Every other
+  variable, in the term or in a value, still refers to what it did, even a position that points out
+  of the term. Instantiating fails exactly when a variable that's used has no value.
+- Two terms compare equal exactly when they're the same apart from the spellings of their hints.
+- Opening and then closing gives the body back, and so does closing over distinct names and then
+  opening. Opening fails in just the three cases above. It accepts a supply's names for the pattern,
+  if the supply has avoided the body's free names and the pattern has each variable that's used.
+- In a readable term, each bound variable's spelling leads to its own binder, and no free name's
+  leads to any. No two free names are spelled alike, and a written one keeps its spelling. That
+  holds for terms that are shown together too. It fails exactly when a term isn't locally closed.
+- `bind_names` binds each written name to the nearest binder of its spelling, and changes nothing
+  else. So a readable term that had no fresh free names reads back the same, apart from its hints.
+- `free_names` and `has_free` find exactly the free names, and `is_locally_closed` is true exactly
+  when every position has its binder and a place in its pattern.
+- A variable that's renamed or renumbered keeps whatever else its node holds.
+
+**With any tree:**
 
 - A supply never returns a written name, one that it has returned before, or one that it was told to
   avoid.
 - For any one variable of a body, at any depth, opening and then closing gives it back, and so does
-  closing and then opening. Opening refuses only in the three cases above.
-- When a position is moved under more binders, none of them captures it, and it still refers to the
-  same variable.
-- Given where each variable is in scope and where it's mentioned, renaming never spells two alike if
-  one is mentioned in the other's scope. A variable loses its hint only to such a clash, or because
-  the hint is reserved.
+  closing and then opening.
+- Given where each variable is in scope and where it's mentioned, a variable loses its hint only to
+  a clash or because the hint is reserved, and only a written free name is spelled as a reserved
+  word.
 
 ## What's only tested
 
-Everything that walks a whole tree: applying those steps at the right depths, substitution,
-equality, the queries, `bind_names`, and finding the scopes and mentions for renaming. Those are
-compared with slow, textbook versions on random terms that are full of shadowing
-(tests/model.tests).
+The tests compare the operations with slow, textbook versions (tests/model.tests). Their random
+terms are full of shadowing, and have up to 100 nested binders and 80 variables in a pattern. They
+alone cover:
 
-Each walk but equality's checks that your `map_children` leaves every binder that it enters, and
-panics if not. Every call panics at a variable that reports a child, and `readable` panics at a
-pattern that's handed over twice. Nothing checks that it reports every child.
+- Nodes of other shapes, with many children, several binders, or several children under one binder.
+- That renaming a whole term keeps every hint that it can, and avoids your reserved words. The proof
+  above stops short of showing that the walk reports the right hints, and no clash that isn't there.
+- Who gives way in a clash, what a new spelling looks like, the order of `free_names`, and which
+  error a failure gives.
+- Saving variables and patterns, and children that are `Frozen`.
+
+## What's checked of your tree
+
+These mistakes in `map_children` panic when a call meets them:
+
+| Mistake | Found by |
+|-|-|
+| A variable reports a child or a binder | Every call |
+| A node doesn't leave just the binders that it enters | Every call but `is_alpha_equal` |
+| A pattern is handed over twice, or a change to its hints is dropped | `readable` and `readable_together`, which are the calls that change hints |
+
+Nothing checks the rest, and each can give wrong answers in silence:
+
+- `map_children` leaves out a child or a pattern, hands over a child twice, drops a change to a
+  child, puts a child under the wrong binders, or varies its order.
+- `same_node` ignores a difference that matters.
+- `as_variable` doesn't return what `from_variable` or `set_variable` was given.
+- A variable's node holds more, and you haven't written `set_variable`.
