@@ -157,9 +157,11 @@ leaves, pairs, and binders of one child. They don't cover your tree's four funct
   avoid.
 - For any one variable of a body, at any depth, opening and then closing gives it back, and so does
   closing and then opening.
-- Given where each variable is in scope and where it's mentioned, a variable loses its hint only to
-  a clash or because the hint is reserved, and only a written free name is spelled as a reserved
-  word.
+- When a position is moved under more binders, none of them captures it, and it still refers to the
+  same variable.
+- Given where each variable is in scope and where it's mentioned, renaming never spells two alike if
+  one is mentioned in the other's scope. A variable loses its hint only to such a clash, or because
+  the hint is reserved. Only a written free name is spelled as a reserved word.
 
 ## What's only tested
 
