@@ -1,7 +1,11 @@
 // Equality on a tree that keeps children and patterns in Maps. A Map's `==` ignores the order of
 // its entries, though a loop over it doesn't.
 
-import binders { Name, Pattern, Syntax, Variable, Visitor }
+import random { Rng }
+
+import binders { Name, Pattern, Position, Syntax, Variable, Visitor }
+
+import ./model
 
 type Keyed =
   | variable(Variable)
@@ -45,4 +49,48 @@ test "queries differ if they select from different tables" {
   totals = Keyed.select(Map.of_pairs([users, orders]), variable("total")).bind_names()
   names = Keyed.select(Map.of_pairs([orders, users]), variable("name")).bind_names()
   expect not totals.is_alpha_equal(names)
+}
+
+// `shape` decides all that a traversal sees but the hints. `rng` decides those, and which entry of
+// each Map has which key.
+fn random_keyed(edit shape: Rng, edit rng: Rng, height: Int) -> Keyed {
+  if height <= 0 or shape.chance(0.3) {
+    position = Position { depth: shape.below(3), index: shape.below(2) }
+    return if shape.chance(0.5) { :variable(:bound(position)) } else { variable("x") }
+  }
+
+  count = shape.below(if shape.chance(0.1) { 30 } else { 4 })
+  var keys = List.filled_by(count, at => "k{at}")
+  if count > 0 and rng.chance(0.3) { keys.swap(rng.below(count), rng.below(count)) }
+  if shape.chance(0.5) {
+    return :record(Map.of(keys, key => (key, random_keyed(edit shape, edit rng, height - 1))))
+  }
+
+  tables = Map.of(keys, key => {
+    (
+      key,
+      Pattern { hints: List.filled_by(shape.between(1, 2), _ => model.random_spelling(edit rng)) },
+    )
+  })
+
+  :select(tables, random_keyed(edit shape, edit rng, height - 1))
+}
+
+// Writes out all of a term but its hints.
+fn outline(term: Keyed) -> Text {
+  match term {
+    :variable(variable) => "{variable}"
+    :record(fields) => "({fields.map((key, field) => "{key}: {outline(field)}").join(", ")})"
+    :select(tables, body) => "({outline(body)} from {tables.map((key, columns) => "{key}/{columns.hints.size}").join(", ")})"
+  }
+}
+
+test "terms are equal exactly when each child and pattern has the same key" (seed: u32) {
+  model.for_many(seed, (edit rng) => {
+    shape_seed = rng.next()
+    var shape = random.new(shape_seed), same_shape = random.new(shape_seed)
+    a = random_keyed(edit shape, edit rng, 3)
+    b = random_keyed(edit same_shape, edit rng, 3)
+    expect a.is_alpha_equal(b) == (outline(a) == outline(b))
+  })
 }
