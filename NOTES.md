@@ -29,5 +29,7 @@
 - `readable` fails on a term that isn't locally closed.
 - The checks on `map_children` don't wait for a wrong answer: `readable` panics at a pattern that's
   handed over twice even if none of its hints would change.
+- Two nodes that hand over their children in different orders are different, even if `==` ignores
+  that, as it does for a `Map`.
 - `free_names` lists names in the order that `map_children` first reaches them.
 - Outside `readable`, a fresh name prints as `x#3`, and a position as `^depth.index`.

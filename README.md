@@ -20,7 +20,7 @@ Term is Syntax {
   fn as_variable(self) -> Variable? { if self is :variable(v) { v } else { none } }
   fn from_variable(take variable: Variable) -> Term { :variable(variable) }
 
-  // The package blanks the children and hints first, so this only compares what's left.
+  // The package puts placeholders for the children and hints, so this only compares what's left.
   fn same_node(self, other: Term) -> Bool { self == other }
 
   fn map_children(edit self, edit visitor: any Visitor<Term>) {
@@ -110,6 +110,10 @@ two binders that share their spellings, so `readable` panics at that.
 The children needn't be direct fields, so `map_children` can reach them through your other types,
 lists and `Frozen` values. Variables and patterns can be saved with your tree, as JSON or bytes.
 
+If your children are in a `Map`, as a record's fields may be, then equality takes them in the order
+that you hand them over. So loop over the sorted keys, if `{a: 1, b: 2}` should equal
+`{b: 2, a: 1}`.
+
 A variable has no children, so write `(x : A)` as a node whose children are `x` and `A`. If a
 variable's node holds more, such as a source location, write `set_variable` too, or the calls will
 drop that.
@@ -174,7 +178,7 @@ alone cover:
   above stops short of showing that the walk reports the right hints, and no clash that isn't there.
 - Who gives way in a clash, what a new spelling looks like, the order of `free_names`, and which
   error a failure gives.
-- Saving variables and patterns, and children that are `Frozen`.
+- Saving variables and patterns, and children that are `Frozen` or in a `Map`.
 
 ## What's checked of your tree
 
@@ -189,7 +193,7 @@ These mistakes in `map_children` panic when a call meets them:
 Nothing checks the rest, and each can give wrong answers in silence:
 
 - `map_children` leaves out a child or a pattern, hands over a child twice, drops a change to a
-  child, puts a child under the wrong binders, or varies its order.
-- `same_node` ignores a difference that matters.
+  child, puts a child under the wrong binders, or changes its order from one call to the next.
+- `same_node` ignores a difference that matters, such as which placeholder a `Map` has for a key.
 - `as_variable` doesn't return what `from_variable` or `set_variable` was given.
 - A variable's node holds more, and you haven't written `set_variable`.

@@ -56,8 +56,9 @@ pub trait Syntax: Owned + Copy {
   // over each exactly once, in an order that depends only on the node's shape.
   map_children(edit self, edit visitor: any Visitor<Self>) uses nothing
 
-  // Compares two nodes apart from their children. Both come with their hints blank and with one
-  // placeholder for every child, so `self == other` will do unless there's more to ignore.
+  // Compares two nodes apart from their children. Both come with placeholders for their children
+  // and hints, so `self == other` will do unless there's more to ignore. The placeholders are
+  // numbered in the order of `map_children`, so be sure to compare any that you keep in a Map.
   same_node(self, other: Self) -> Bool uses nothing
 
   // Leave this out. It lets the package's proofs recognize the tree that they're about.

@@ -35,7 +35,9 @@ type Report = child | enter(Size) | leave
 // Takes a tree apart, a node at a time. `shape` is what the latest node reported.
 type Dismantler<T> { pending: List<T>, shape: List<Report> = [] }
 
-// Returns another node, with its hints blank and a placeholder for each child.
+// Returns another node, with placeholders for its children and hints. They're numbered by when they
+// were reported, so that `same_node` notices if two nodes report theirs in different orders, as two
+// Maps with the same keys may. Otherwise a child would be compared with the wrong one.
 fn Dismantler.next_node<T: Syntax>(edit self) -> T? {
   var node = try @pending.pop()
   @shape.clear()
@@ -45,13 +47,13 @@ fn Dismantler.next_node<T: Syntax>(edit self) -> T? {
 
 Dismantler<T: Syntax> is Visitor<T> {
   fn child(edit self, edit term: T) {
-    placeholder = T.from_variable(:bound(Position { depth: 0, index: 0 }))
+    placeholder = T.from_variable(:bound(Position { depth: 0, index: @shape.size }))
     @pending.push(replace(edit term, placeholder))
     @shape.push(:child)
   }
 
   fn enter(edit self, edit pattern: Pattern) {
-    for edit hint in pattern.hints { hint.clear() }
+    for edit hint in pattern.hints { hint = "{@shape.size}" }
     @shape.push(:enter(pattern.hints.size))
   }
 

@@ -30,7 +30,7 @@ Sample is Syntax {
   }
 
   // This leaves variables and the sizes of patterns to the package, as a user's may. It would still
-  // see a hint or a child that wasn't blanked.
+  // see a hint or a child that wasn't replaced.
   fn same_node(self, other: Sample) -> Bool {
     match (self, other) {
       (:variable(_, extra), :variable(_, its_extra)) => extra == its_extra

@@ -10,6 +10,8 @@ import ./model
 type Keyed =
   | variable(Variable)
   | record(Map<Text, Keyed>)
+  // The same, but its fields are handed over in the order of their keys.
+  | sorted(Map<Text, Keyed>)
   // Each table binds its columns in the body.
   | select(Map<Text, Pattern>, Keyed)
 
@@ -24,6 +26,7 @@ Keyed is Syntax {
     match edit self {
       :variable(_) => {}
       :record(fields) => for _, edit field in fields { visitor.child(edit field) }
+      :sorted(fields) => for key in fields.keys().sorted() { visitor.child(edit fields[key]) }
       :select(tables, body) => {
         for _, edit columns in tables { visitor.enter(edit columns) }
         visitor.child(edit body)
@@ -41,6 +44,13 @@ test "records differ if their fields have each other's values" {
   a = Keyed.record(Map.of_pairs([("width", variable("x")), ("height", variable("y"))]))
   b = Keyed.record(Map.of_pairs([("height", variable("x")), ("width", variable("y"))]))
   expect not a.is_alpha_equal(b)
+}
+
+test "the order of a record's fields matters unless they're handed over sorted" {
+  fields = Map<Text, Keyed>.of_pairs([("width", variable("x")), ("height", variable("y"))])
+  reordered = Map<Text, Keyed>.of_pairs([("height", variable("y")), ("width", variable("x"))])
+  expect not Keyed.record(fields).is_alpha_equal(:record(reordered))
+  expect Keyed.sorted(fields).is_alpha_equal(:sorted(reordered))
 }
 
 test "queries differ if they select from different tables" {
@@ -80,7 +90,8 @@ fn random_keyed(edit shape: Rng, edit rng: Rng, height: Int) -> Keyed {
 fn outline(term: Keyed) -> Text {
   match term {
     :variable(variable) => "{variable}"
-    :record(fields) => "({fields.map((key, field) => "{key}: {outline(field)}").join(", ")})"
+    :record(fields) | :sorted(fields) =>
+      "({fields.map((key, field) => "{key}: {outline(field)}").join(", ")})"
     :select(tables, body) => "({outline(body)} from {tables.map((key, columns) => "{key}/{columns.hints.size}").join(", ")})"
   }
 }
