@@ -3,7 +3,7 @@ import runtime
 import sim
 import tasks
 
-// A tree whose traversal is wrong in each way that the walk can notice.
+// A tree that describes itself wrongly in each way that the package can notice.
 type Faulty =
   | variable(Variable)
   | binder(Pattern, Faulty)
@@ -13,14 +13,16 @@ type Faulty =
   // A recursive let, which hands over its pattern for its value and again for its body.
   | letrec(Pattern, Faulty, Faulty)
   | hands_over_a_copy(Pattern, Faulty)
-  // These two are variables as well.
+  // These are variables as well. The first holds more, though there's no `set_variable`.
+  | annotated(Variable, Text)
   | typed(Variable, Faulty)
   | declaring(Variable, Pattern)
 
 Faulty is Syntax {
   fn as_variable(self) -> Variable? {
     match self {
-      :variable(variable) | :typed(variable, _) | :declaring(variable, _) => variable
+      :variable(variable) | :annotated(variable, _) => variable
+      :typed(variable, _) | :declaring(variable, _) => variable
       else => none
     }
   }
@@ -29,7 +31,7 @@ Faulty is Syntax {
 
   fn map_children(edit self, edit visitor: any Visitor<Faulty>) {
     match edit self {
-      :variable(_) => {}
+      :variable(_) | :annotated(_, _) => {}
       :never_leaves(pattern) => visitor.enter(edit pattern)
       :only_leaves => visitor.leave()
       :binder(pattern, body) => visitor.under(edit pattern, edit body)
@@ -128,4 +130,10 @@ test "renaming stops if a pattern's new spellings would be dropped" {
   sim.allow_panics(1)
   term = Faulty.hands_over_a_copy(Pattern { hints: ["x"] }, variable("x"))
   expect why_it_stops(:readable, term).contains("dropped a change to it")
+}
+
+test "closing stops sooner than drop a variable's type" {
+  sim.allow_panics(1)
+  term = Faulty.annotated(:free(Name("x")), "Nat")
+  expect why_it_stops(:close, term).contains("write set_variable")
 }
