@@ -70,26 +70,31 @@ type Operation =
   | is_locally_closed
   | is_alpha_equal
 
-fn run(operation: Operation, term: Faulty) fails BindingError {
+// Returns the term that the operation leaves.
+fn run(operation: Operation, term: Faulty) -> Faulty fails BindingError {
   other = Name("other")
   match operation {
-    :open => _ = term.open([other])
-    :close => _ = term.close([other])
-    :instantiate => _ = term.instantiate([])
-    :substitute => _ = term.substitute(other, variable("value"))
-    :bind_names => _ = term.bind_names()
-    :readable => _ = term.readable()
+    :open => return term.open([other])
+    :close => return term.close([other])
+    :instantiate => return term.instantiate([])
+    :substitute => return term.substitute(other, variable("value"))
+    :bind_names => return term.bind_names()
+    :readable => return term.readable().tree
     :free_names => _ = term.free_names()
     :has_free => _ = term.has_free(other)
     :is_locally_closed => _ = term.is_locally_closed()
     :is_alpha_equal => _ = term.is_alpha_equal(term)
   }
+
+  term
 }
 
 fn variable(spelling: Str) -> Faulty { :variable(:free(Name(spelling))) }
 
 fn why_it_stops(operation: Operation, term: Faulty) -> Text {
-  tasks.isolated(() => run(operation, term)) catch _ { return runtime.last_stop()?.message else "" }
+  _ = tasks.isolated(() => run(operation, term)) catch _ {
+    return runtime.last_stop()?.message else ""
+  }
 
   "it didn't stop"
 }
@@ -136,4 +141,22 @@ test "closing stops sooner than drop a variable's type" {
   sim.allow_panics(1)
   term = Faulty.annotated(:free(Name("x")), "Nat")
   expect why_it_stops(:close, term).contains("write set_variable")
+}
+
+test "no operation returns a variable without the rest of its node" {
+  sim.allow_panics(1)
+  held = each(
+    Variable.free(Name(each("x", "y"))),
+    Variable.bound(Position { depth: each(0..3), index: 0 }),
+  )
+
+  term = Faulty.binder(Pattern { hints: ["x"] }, :annotated(held, "Nat"))
+  operation = each(Operation.all)
+  changed = tasks.isolated(() => run(operation, term)) catch error {
+    expect error is BindingError(_)
+      or (runtime.last_stop()?.message else "").contains("write set_variable")
+    return
+  }
+
+  expect changed is :binder(_, :annotated(_, "Nat"))
 }
