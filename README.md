@@ -115,8 +115,8 @@ that you hand them over. So loop over the sorted keys, if `{a: 1, b: 2}` should 
 `{b: 2, a: 1}`.
 
 A variable has no children, so write `(x : A)` as a node whose children are `x` and `A`. If a
-variable's node holds more, such as a source location, write `set_variable` too, or the calls will
-drop that.
+variable's node holds more, such as a type or a source location, write `set_variable` too. Without
+it the calls panic, or if `same_node` ignores that part, they drop it.
 
 ## Cost
 
@@ -182,13 +182,14 @@ alone cover:
 
 ## What's checked of your tree
 
-These mistakes in `map_children` panic when a call meets them:
+These mistakes panic when a call meets them:
 
 | Mistake | Found by |
 |-|-|
 | A variable reports a child or a binder | Every call |
 | A node doesn't leave just the binders that it enters | Every call but `is_alpha_equal` |
 | A pattern is handed over twice, or a change to its hints is dropped | `readable` and `readable_together`, which are the calls that change hints |
+| A variable's node holds more that `same_node` compares, and you haven't written `set_variable` | Every call that would drop it |
 
 Nothing checks the rest, and each can give wrong answers in silence:
 
@@ -196,4 +197,4 @@ Nothing checks the rest, and each can give wrong answers in silence:
   child, puts a child under the wrong binders, or changes its order from one call to the next.
 - `same_node` ignores a difference that matters, such as which placeholder a `Map` has for a key.
 - `as_variable` doesn't return what `from_variable` or `set_variable` was given.
-- A variable's node holds more, and you haven't written `set_variable`.
+- A variable's node holds more that `same_node` ignores, and you haven't written `set_variable`.

@@ -47,8 +47,13 @@ pub trait Syntax: Owned + Copy {
   from_variable(take variable: Variable) -> Self uses nothing
 
   // Changes which variable this node is. Write your own if a variable's node holds more, such as a
-  // source location, so that opening and closing keep it.
+  // type or a source location, so that opening and closing keep it. This one panics sooner than
+  // drop something that `same_node` can see.
   set_variable(edit self, take variable: Variable) uses nothing {
+    if @as_variable() is some(current) and not @same_node(Self.from_variable(current)) {
+      panic("a variable's node holds more than from_variable builds, so write set_variable")
+    }
+
     self = Self.from_variable(variable)
   }
 
