@@ -1,5 +1,7 @@
 // Runs each operation on a large, a deep and a wide term, checks its answer, and logs its time.
 
+import tasks
+
 import binders { Name, Pattern, Position, Supply, Syntax }
 
 import ../demo/expr { Expr }
@@ -89,12 +91,36 @@ fn exercise_far_ends(size: Size) {
   check("is_alpha_equal", () => not shorter.is_alpha_equal(longer))
 }
 
+// Makes a small call many times, which should take a small part of its limit.
+fn check_is_quick(title: Str, call: concurrent fn() -> Bool fails binders.BindingError) {
+  check(title, () => {
+    tasks.isolated(limits: tasks.Limits { cpu: :total(5s) }, () => {
+      for _ in 0..50_000 {
+        if not call() { return false }
+      }
+
+      true
+    }) catch tasks.StopReport(_) {
+      panic("{title} is too slow")
+    }
+  })
+}
+
+// A proof assistant reserves every constant in its library, and prints many small terms.
+fn exercise_tables(size: Size) {
+  Console.print("50,000 calls on a small term, with a table of {size.with_commas()}")
+  reserved = Set<Text>.of(List.filled_by(size, at => "constant_{at}"))
+  term = nested(1, :add(position(0, 0), name("x")))
+  check_is_quick("readable", () => term.readable(reserved).spellings.size == 1)
+}
+
 fn main() {
   exercise("a million nodes", balanced(18))
   exercise("100,000 nested binders", deep(100_000))
   exercise("a pattern of 100,000 variables", wide(100_000))
   exercise_clashes(100_000)
   exercise_far_ends(100_000)
+  exercise_tables(200_000)
 
   Console.print("opening each of 2,000 nested binders in turn, which is quadratic")
   var supply = Supply.new()
