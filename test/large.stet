@@ -106,12 +106,26 @@ fn check_is_quick(title: Str, call: concurrent fn() -> Bool fails binders.Bindin
   })
 }
 
-// A proof assistant reserves every constant in its library, and prints many small terms.
+// A call only looks things up in a table that it's given, such as all of a library's constants, so
+// its time shouldn't depend on that table's size.
 fn exercise_tables(size: Size) {
   Console.print("50,000 calls on a small term, with a table of {size.with_commas()}")
-  reserved = Set<Text>.of(List.filled_by(size, at => "constant_{at}"))
+  words = List.filled_by(size, at => "constant_{at}")
+  reserved = Set.of(words)
+  values = words.map(word => name(word))
+  definitions = Map.of(words, word => (Name(word), name("x")))
+
+  constant = name("constant_0")
+  body = Expr.add(position(0, 0), constant)
+  check_is_quick("instantiate", () => body.instantiate(values) == :add(constant, constant))
+  check_is_quick("substitute_all", () => constant.substitute_all(definitions) == name("x"))
+
+  // The binder has to be respelled, so the search for a new spelling is timed too.
   term = nested(1, :add(position(0, 0), name("x")))
   check_is_quick("readable", () => term.readable(reserved).spellings.size == 1)
+  check_is_quick("readable_together", () => {
+    binders.readable_together([term, constant], reserved).spellings.size == 2
+  })
 }
 
 fn main() {
