@@ -36,7 +36,7 @@ pub fn choose(usages: [Usage], reserved: Set<Text>) -> List<Text> {
   claim every at, spelling in result { usages[at].is_written or not reserved.has(spelling) }
 
   // A new spelling differs from every hint, so that it never costs another variable its own.
-  var inventor = Inventor { taken: Set.of(usages.map(usage => usage.hint)).union(reserved) }
+  var inventor = Inventor { taken: Set.of(usages.map(usage => usage.hint)) }
   var holders = Map<Text, Holders>(), spellings = List<Text>()
   for at, usage in usages {
     invariant spellings.size == at
@@ -45,7 +45,6 @@ pub fn choose(usages: [Usage], reserved: Set<Text>) -> List<Text> {
 
     // A spelling that was invented is nobody else's, then or later.
     invariant every other in usages { inventor.taken.has(other.hint) }
-    invariant every word in reserved { inventor.taken.has(word) }
     invariant every spelling in spellings { inventor.taken.has(spelling) }
     invariant every i in 0..at {
       spellings[i] == usages[i].hint or every other in usages { spellings[i] != other.hint }
@@ -69,7 +68,7 @@ pub fn choose(usages: [Usage], reserved: Set<Text>) -> List<Text> {
 
     is_allowed = usage.is_written or not reserved.has(usage.hint)
     is_kept = is_allowed and holders.get_or_insert(usage.hint, Holders {}).admit(usage)
-    spellings.push(if is_kept { usage.hint } else { inventor.invent(usage.hint) })
+    spellings.push(if is_kept { usage.hint } else { inventor.invent(usage.hint, reserved) })
   }
 
   spellings
@@ -129,11 +128,12 @@ fn Holders.admit(edit self, usage: Usage) -> Bool {
 }
 
 // Makes up spellings. It remembers each stem's last number, so as not to count from 1 every time.
+// The reserved words aren't copied into `taken`, since they may far outnumber a term's variables.
 type Inventor { taken: Set<Text>, last_numbers: Map<Text, Int> = Map() }
 
 // Numbers a hint, so x becomes x1. An underscore keeps x1 from becoming x11.
-fn Inventor.invent(edit self, hint: Str) -> Text {
-  claim not (old @taken).has(result) and @taken.has(result)
+fn Inventor.invent(edit self, hint: Str, reserved: Set<Text>) -> Text {
+  claim not (old @taken).has(result) and @taken.has(result) and not reserved.has(result)
   claim every word in old @taken { @taken.has(word) }
 
   stem = if hint.bytes.last() is some('0'..='9') { "{hint}_" } else { "{hint}" }
@@ -141,7 +141,7 @@ fn Inventor.invent(edit self, hint: Str) -> Text {
   loop {
     number += 1
     spelling = "{stem}{number}"
-    if not @taken.has(spelling) {
+    if not @taken.has(spelling) and not reserved.has(spelling) {
       @taken.add(spelling)
       return spelling
     }
