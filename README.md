@@ -149,6 +149,7 @@ leaves, pairs, and binders of one child. They don't cover your tree's four funct
 - In a readable term, each bound variable's spelling leads to its own binder, and no free name's
   leads to any. No two free names are spelled alike, and a written one keeps its spelling. That
   holds for terms that are shown together too. It fails exactly when a term isn't locally closed.
+- In a readable term, only a written free name is ever spelled as one of your reserved words.
 - `bind_names` binds each written name to the nearest binder of its spelling, and changes nothing
   else. So a readable term that had no fresh free names reads back the same, apart from its hints.
 - `free_names` and `has_free` find exactly the free names, and `is_locally_closed` is true exactly
@@ -174,8 +175,8 @@ terms are full of shadowing, and have up to 100 nested binders and 80 variables 
 alone cover:
 
 - Nodes of other shapes, with many children, several binders, or several children under one binder.
-- That renaming a whole term keeps every hint that it can, and avoids your reserved words. The proof
-  above stops short of showing that the walk reports the right hints, and no clash that isn't there.
+- That renaming a whole term keeps every hint that it can. The proof above stops short of showing
+  that the walk reports the right hints, and no clash that isn't there.
 - Who gives way in a clash, what a new spelling looks like, the order of `free_names`, and which
   error a failure gives.
 - Saving variables and patterns, and children that are `Frozen` or in a `Map`.

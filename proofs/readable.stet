@@ -49,7 +49,10 @@ spec fn is_among(time: Int, times: [Size]) -> Bool {
 }
 
 spec fn Survey.is_sound(self) -> Bool {
-  @numbering.count == @bound.size and @time > 0 and every _, times in @free { times.has(0) }
+  @numbering.count == @bound.size
+    and @time > 0
+    and (every _, times in @free { times.has(0) })
+    and every usage in @bound { not usage.is_written }
 }
 
 // Whether the survey has every mention in this part, and the scope of each of its binders.
@@ -86,6 +89,7 @@ spec fn Survey.keeps(self, earlier: Survey, count: Int) -> Bool {
     and every number, usage in earlier.bound {
       usage.mentions.is_prefix_of(@bound[number].mentions)
         and @bound[number].start == usage.start
+        and @bound[number].is_written == usage.is_written
         and (number < count or @bound[number].end == usage.end)
     }
 }
@@ -136,7 +140,9 @@ spec fn Survey.has_entered(self, before: Survey, size: Size) -> Bool {
     and @numbering.has_entered(before.numbering, size)
     and before.bound.is_prefix_of(@bound)
     and @bound.size == before.bound.size + size
-    and every usage in @bound[before.bound.size..] { usage.start == before.time }
+    and every usage in @bound[before.bound.size..] {
+      usage.start == before.time and not usage.is_written
+    }
 }
 
 spec fn Survey.has_left(self, before: Survey) -> Bool {
@@ -371,6 +377,30 @@ proof fn all_are_printed<T: Syntax>(
       [],
       [],
     )
+  }
+}
+
+// Every hint in a printed tree is a chosen spelling, so it avoids whatever those do.
+proof fn avoids(
+  term: Sample,
+  tree: Sample,
+  chosen: Choice,
+  count: Int,
+  firsts: [Int],
+  words: Set<Text>,
+) {
+  require chosen.has_spelled(term, tree, count, firsts)
+  require every spelling in chosen.bound { not words.has(spelling) }
+
+  claim tree.hints_avoid(words)
+}
+
+proof fn all_avoid<T: Syntax>(terms: [T], trees: [T], chosen: Choice, words: Set<Text>) {
+  require chosen.has_spelled_all(terms, trees)
+  require every spelling in chosen.bound { not words.has(spelling) }
+
+  claim every at, tree in trees { tree.sample().hints_avoid(words) } by {
+    avoids(terms[at].sample(), trees[at].sample(), chosen, total_bound(terms[..at]), [], words)
   }
 }
 

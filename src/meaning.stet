@@ -213,3 +213,17 @@ spec fn spells_apart(spellings: Map<Name, Text>) -> Bool {
       and every other, its_spelling in spellings { other == name or its_spelling != spelling }
   }
 }
+
+// No binder in the term spells a variable as one of these words.
+spec fn Sample.hints_avoid(self, words: Set<Text>) -> Bool {
+  match self {
+    :variable(_, _) | :leaf(_) => true
+    :pair(left, right) => left.hints_avoid(words) and right.hints_avoid(words)
+    :binder(pattern, body) => body.hints_avoid(words)
+      and every hint in pattern.hints { not words.has(hint) }
+  }
+}
+
+spec fn fresh_names_avoid(spellings: Map<Name, Text>, words: Set<Text>) -> Bool {
+  every name, spelling in spellings { name.serial == 0 or not words.has(spelling) }
+}

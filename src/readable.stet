@@ -22,6 +22,10 @@ pub fn Syntax.readable(take self, reserved: Set<Text> = Set()) -> Readable<Self>
       and spells_apart(result.spellings)
   }
 
+  claim if (old self).is_sample() and succeeds {
+    result.tree.sample().hints_avoid(reserved) and fresh_names_avoid(result.spellings, reserved)
+  }
+
   var all = readable_together([self], reserved)
   Readable { tree: all.tree.remove(0), spellings: all.spellings }
 }
@@ -44,6 +48,11 @@ pub fn readable_together<T: Syntax>(
       }
   }
 
+  claim if are_samples(old terms) and succeeds {
+    fresh_names_avoid(result.spellings, reserved)
+      and every tree in result.tree { tree.sample().hints_avoid(reserved) }
+  }
+
   var trees = terms
   survey = survey_all(edit trees)
   if survey.error is some(error) { fail error }
@@ -52,6 +61,7 @@ pub fn readable_together<T: Syntax>(
   spec stamped = trees
   respell_all(edit trees, chosen)
   proof if are_samples(old terms) { all_are_printed(old terms, stamped, trees, survey, chosen) }
+  proof if are_samples(old terms) { all_avoid(stamped, trees, chosen, reserved) }
   Readable { tree: trees, spellings: chosen.free }
 }
 
@@ -74,6 +84,10 @@ type Choice { free: Map<Name, Text>, bound: List<Text> }
 
 fn Survey.choose(self, reserved: Set<Text>) -> Choice {
   claim if @is_sound() { result.avoids_clashes(self) and spells_apart(result.free) }
+  claim if @is_sound() {
+    fresh_names_avoid(result.free, reserved)
+      and every spelling in result.bound { not reserved.has(spelling) }
+  }
 
   // Written names go first, so that the others give way to them.
   names = @free.keys().sorted_by(name => name.serial > 0)
