@@ -74,13 +74,40 @@ test "a variable is respelled exactly when its hint would clash" (seed: u32) {
     reserved = random_reserved(edit rng)
     readable = term.readable(reserved)
     check_hints([:child(term)], [:child(readable.tree)], reserved)
-
-    for name, spelling in readable.spellings {
-      is_taken = readable.spellings.any((other, its) => other != name and its == name.spelling)
-      must_change = name.serial > 0 and (is_taken or reserved.has(name.spelling))
-      expect (spelling != name.spelling) == must_change
-    }
+    check_free_names(readable.spellings, reserved)
   })
+}
+
+test "terms that are shown together keep their hints too, however long those are" (seed: u32) {
+  model.for_many(seed, (edit rng) => {
+    suffix = "é".repeat(rng.below(40))
+    terms = List.filled_by(rng.below(10), _ => {
+      term = model.nameless(model.random_bush(edit rng, 4))
+      model.map_hints(
+        term,
+        _ => model.random_spelling(edit rng) + if rng.chance(0.5) { suffix } else { "" },
+      )
+    })
+
+    var reserved = random_reserved(edit rng)
+    for number in 1..rng.between(1, 100) { reserved.add("x{suffix}{number}") }
+
+    readable = binders.readable_together(terms, reserved)
+    expect readable.tree.size == terms.size
+    for at, term in terms {
+      check_hints([:child(term)], [:child(readable.tree[at])], reserved)
+    }
+
+    check_free_names(readable.spellings, reserved)
+  })
+}
+
+fn check_free_names(spellings: Map<Name, Text>, reserved: Set<Text>) {
+  for name, spelling in spellings {
+    is_taken = spellings.any((other, its) => other != name and its == name.spelling)
+    must_change = name.serial > 0 and (is_taken or reserved.has(name.spelling))
+    expect (spelling != name.spelling) == must_change
+  }
 }
 
 fn check_hints(before: [Part], after: [Part], reserved: Set<Text>) {
