@@ -40,6 +40,8 @@ pub fn choose(usages: [Usage], reserved: Set<Text>) -> List<Text> {
   var holders = Map<Text, Holders>(), spellings = List<Text>()
   for at, usage in usages {
     invariant spellings.size == at
+
+    // Both rules hold of the spellings so far.
     invariant never_captures(usages, spellings)
     invariant keeps_hints(usages, spellings, reserved)
 
