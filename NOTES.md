@@ -4,6 +4,20 @@
 - Should readable renaming respell free variables? It has to for fresh ones, or two that were both
   made from `x` would print alike. So those get spellings too, which the result lists. A free name
   that a person wrote is never respelled.
+- Should a written free name give way to a reserved word? It doesn't, so a variable `pi` prints just
+  like the constant `pi`. Respelling it, or failing, would be the alternatives.
+- Should users choose how a clash is respelled? Adding a number turns the hint `-` into `-1` and an
+  empty one into `1`, which read as numbers, and the pattern `_ _` prints as `_ _1`.
+- Should `set_variable` be required? It's optional, as the spec doesn't list it. So a tree that
+  lacks it silently loses whatever its `same_node` ignores in a variable, such as a source location.
+- Should there be a call that checks a user's `map_children`, for their tests? Today a child that's
+  handed over twice is closed wrongly, and one that's left out or copied isn't substituted in, with
+  no warning. Checking on every call would take extra walks.
+- Should `open` and `instantiate` take the pattern, and refuse the wrong number of items? Today
+  `fn x y => x` can be instantiated with one value.
+- Should shared subterms stay shared? They don't, so 22 `Frozen` nodes that each hold the next twice
+  cost as much as 8 million. Keeping them would need a way to tell that a child has no variable to
+  change.
 
 ## Rules that must always hold
 1. Substituting never changes what any variable refers to: nothing is captured.

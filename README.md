@@ -86,7 +86,8 @@ Import `Syntax` by name wherever you call these.
 | `supply.avoid(term.free_names())` | Keeps a supply clear of a term that was saved earlier, or made with another supply. |
 
 Print only what `readable` returns, since a term's hints may clash. And don't compute with that tree
-until `bind_names` has turned it back.
+until `bind_names` has turned it back. Even then a fresh free name comes back as a written one, `x`
+for `x#1`, so keep the original term if you still have to close it.
 
 ## Describing your binders
 
@@ -127,6 +128,11 @@ that long even when the answer is near the root.
 Opening and closing each walk the body, so descending through nested binders is quadratic: 2,000 of
 them take about 0.25 s. You can avoid that by not opening, since `instantiate` and `substitute` also
 work on terms whose positions point to binders outside them.
+
+They also read all of their names each time. So opening and closing each of a recursive `let`'s
+10,000 definitions takes about 10 s. Put the definitions in one node, and open that once.
+
+A `Frozen` child is walked and copied once for each place that it appears, so results don't share it.
 
 The walks recurse. 100,000 nested binders are tested, and a term that's too deep for the stack, such
 as a million of them, panics.

@@ -4,7 +4,7 @@ part of binders
 
 // A term that's ready to print. Every variable in `tree` is a written name, which refers to the
 // nearest binder that has it as a hint, so a printer needs no environment. `tree.bind_names()`
-// turns it back into a term to work with.
+// turns it back into a term to work with, though its fresh free names will be written ones.
 pub data Readable<T> {
   tree: T,
   // How each free name is spelled in the tree. Only a fresh name's spelling can have changed.
