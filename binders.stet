@@ -46,16 +46,9 @@ pub trait Syntax: Owned + Copy {
   // Builds the node for a variable.
   from_variable(take variable: Variable) -> Self uses nothing
 
-  // Changes which variable this node is. Write your own if a variable's node holds more, such as a
-  // type or a source location, so that opening and closing keep it. This one panics sooner than
-  // drop something that `same_node` can see.
-  set_variable(edit self, take variable: Variable) uses nothing {
-    if @as_variable() is some(current) and not @same_node(Self.from_variable(current)) {
-      panic("a variable's node holds more than from_variable builds, so write set_variable")
-    }
-
-    self = Self.from_variable(variable)
-  }
+  // Changes which variable this node is, and keeps all else that it holds, such as a type or a
+  // source line. There's no default, since one that used `from_variable` would lose those.
+  set_variable(edit self, take variable: Variable) uses nothing
 
   // Hands each of this node's children and patterns to the visitor, which may change them. Hand
   // over each exactly once, in an order that depends only on the node's shape.
