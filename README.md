@@ -9,7 +9,7 @@ Add it with `stet add DIR local/binders`, where DIR is this folder.
 
 ## An example
 
-Put a `Variable` in your variable nodes and a `Pattern` in your binders, and write four functions.
+Put a `Variable` in your variable nodes and a `Pattern` in your binders, and write five functions.
 
 ```stet
 import local/binders { Name, Pattern, Supply, Syntax, Variable, Visitor }
@@ -19,6 +19,11 @@ type Term = variable(Variable) | apply(Term, Term) | lambda(Pattern, Term)
 Term is Syntax {
   fn as_variable(self) -> Variable? { if self is :variable(v) { v } else { none } }
   fn from_variable(take variable: Variable) -> Term { :variable(variable) }
+
+  // Change the variable in place, so that its node keeps anything else that it holds.
+  fn set_variable(edit self, take variable: Variable) {
+    if edit self is :variable(current) { current = variable }
+  }
 
   // The package puts placeholders for the children and hints, so this only compares what's left.
   fn same_node(self, other: Term) -> Bool { self == other }
@@ -116,8 +121,8 @@ that you hand them over. So loop over the sorted keys, if `{a: 1, b: 2}` should 
 `{b: 2, a: 1}`.
 
 A variable has no children, so write `(x : A)` as a node whose children are `x` and `A`. If a
-variable's node holds more, such as a type or a source location, write `set_variable` too. Without
-it the calls panic, or if `same_node` ignores that part, they drop it.
+variable's node holds more, such as a type or a source line, have `set_variable` leave that alone, as
+in `if edit self is :variable(current, _) { current = variable }`. Every call then keeps it.
 
 ## Cost
 
@@ -143,7 +148,7 @@ These are about the calls that return. It isn't proved that a call never panics,
 
 **Of whole terms,** at any depth and with patterns of any size. The proofs run the package's real
 code on a tree of its own (src/sample.stet), whose nodes are variables that hold something more,
-leaves, pairs, and binders of one child. They don't cover your tree's four functions.
+leaves, pairs, and binders of one child. They don't cover your tree's five functions.
 
 - Substituting and instantiating put each value in just where its variable was. Every other
   variable, in the term or in a value, still refers to what it did, even a position that points out
@@ -196,7 +201,6 @@ These mistakes panic when a call meets them:
 | A variable reports a child or a binder | Every call |
 | A node doesn't leave just the binders that it enters | Every call but `is_alpha_equal` |
 | A pattern is handed over twice, or a change to its hints is dropped | `readable` and `readable_together`, which are the calls that change hints |
-| A variable's node holds more that `same_node` compares, and you haven't written `set_variable` | Every call that would drop it |
 
 Nothing checks the rest, and each can give wrong answers in silence:
 
@@ -204,4 +208,4 @@ Nothing checks the rest, and each can give wrong answers in silence:
   child, puts a child under the wrong binders, or changes its order from one call to the next.
 - `same_node` ignores a difference that matters, such as which placeholder a `Map` has for a key.
 - `as_variable` doesn't return what `from_variable` or `set_variable` was given.
-- A variable's node holds more that `same_node` ignores, and you haven't written `set_variable`.
+- `set_variable` drops something else that the node holds.

@@ -17,6 +17,12 @@ pub Expr is Syntax {
   }
 
   fn from_variable(take variable: Variable) -> Expr { :variable(variable) }
+
+  // Change the variable in place, so that its node keeps anything else that it holds.
+  fn set_variable(edit self, take variable: Variable) {
+    if edit self is :variable(current) { current = variable }
+  }
+
   fn same_node(self, other: Expr) -> Bool { self == other }
 
   // allow(may-not-terminate): the visitor is only given parts of this node.

@@ -22,6 +22,10 @@ Keyed is Syntax {
 
   fn from_variable(take variable: Variable) -> Keyed { :variable(variable) }
 
+  fn set_variable(edit self, take variable: Variable) {
+    if edit self is :variable(current) { current = variable }
+  }
+
   fn map_children(edit self, edit visitor: any Visitor<Keyed>) {
     match edit self {
       :variable(_) => {}

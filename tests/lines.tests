@@ -11,6 +11,11 @@ Lined is Syntax {
   }
 
   fn from_variable(take variable: Variable) -> Lined { :variable(variable, 0) }
+
+  fn set_variable(edit self, take variable: Variable) {
+    if edit self is :variable(current, _) { current = variable }
+  }
+
   fn same_node(self, other: Lined) -> Bool { self is :variable(_, _) or self == other }
 
   fn map_children(edit self, edit visitor: any Visitor<Lined>) {

@@ -13,7 +13,7 @@ type Faulty =
   // A recursive let, which hands over its pattern for its value and again for its body.
   | letrec(Pattern, Faulty, Faulty)
   | hands_over_a_copy(Pattern, Faulty)
-  // These are variables as well. The first holds more, though there's no `set_variable`.
+  // These are variables as well. The first holds more, which is no mistake.
   | annotated(Variable, Text)
   | typed(Variable, Faulty)
   | declaring(Variable, Pattern)
@@ -28,6 +28,14 @@ Faulty is Syntax {
   }
 
   fn from_variable(take variable: Variable) -> Faulty { :variable(variable) }
+
+  fn set_variable(edit self, take variable: Variable) {
+    match edit self {
+      :variable(current) | :annotated(current, _) => current = variable
+      :typed(current, _) | :declaring(current, _) => current = variable
+      else => {}
+    }
+  }
 
   fn map_children(edit self, edit visitor: any Visitor<Faulty>) {
     match edit self {
@@ -137,26 +145,18 @@ test "renaming stops if a pattern's new spellings would be dropped" {
   expect why_it_stops(:readable, term).contains("dropped a change to it")
 }
 
-test "closing stops sooner than drop a variable's type" {
-  sim.allow_panics(1)
+test "closing keeps a variable's type" {
   term = Faulty.annotated(:free(Name("x")), "Nat")
-  expect why_it_stops(:close, term).contains("write set_variable")
+  expect term.close([Name("x")]) == :annotated(:bound(Position { depth: 0, index: 0 }), "Nat")
 }
 
 test "no operation returns a variable without the rest of its node" {
-  sim.allow_panics(1)
   held = each(
     Variable.free(Name(each("x", "y"))),
     Variable.bound(Position { depth: each(0..3), index: 0 }),
   )
 
   term = Faulty.binder(Pattern { hints: ["x"] }, :annotated(held, "Nat"))
-  operation = each(Operation.all)
-  changed = tasks.isolated(() => run(operation, term)) catch error {
-    expect error is BindingError(_)
-      or (runtime.last_stop()?.message else "").contains("write set_variable")
-    return
-  }
-
+  changed = run(each(Operation.all), term) catch BindingError(_) { return }
   expect changed is :binder(_, :annotated(_, "Nat"))
 }
