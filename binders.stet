@@ -36,6 +36,8 @@ pub type BindingError =
   | missing(Size)
   // This position has no binder in the term, or no place in its binder's pattern.
   | unbound(Position)
+  // The respelling function offered one spelling twice for this hint, before any that was usable.
+  | repeated_offer(Text)
 
 // What this package needs to know about your tree.
 pub trait Syntax: Owned + Copy {
@@ -120,6 +122,8 @@ BindingError is Shown {
       :repeated(name) => "can't open a binder with {name} for two of its variables"
       :missing(index) => "nothing was given for the binder's variable at index {index}"
       :unbound(position) => "the term has no binder for the variable at {position}"
+      :repeated_offer(hint) =>
+        "can't respell \"{hint}\": the function offered one spelling twice before a usable one"
     }
   }
 }

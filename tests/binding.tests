@@ -50,6 +50,7 @@ test "a refusal says what's wrong" {
   expect "{BindingError.repeated(Name("x"))}".contains("x for two of its variables")
   expect "{BindingError.missing(2)}".contains("at index 2")
   expect "{BindingError.unbound(Position { depth: 1, index: 2 })}".contains("variable at ^1.2")
+  expect "{BindingError.repeated_offer("y")}".contains(`respell "y"`)
 }
 
 test "opening with fresh names and closing over them gives the body back" (seed: u32) {

@@ -112,6 +112,30 @@ fn map_hints_in(parts: [Part], change: fn(Str) -> Text) -> List<Part> {
   })
 }
 
+// Returns the hints of all of a term's patterns, from left to right.
+pub fn hints(term: Term) -> List<Text> {
+  var found = List<Text>()
+  _ = map_hints(term, hint => {
+    found.push(hint)
+    hint
+  })
+
+  found
+}
+
+pub data RepeatedOffer { hint: Text }
+
+// Returns the first offer for a hint that isn't in `unusable`.
+pub fn first_usable(hint: Str, unusable: Set<Text>, respell: fn(Str, Int) -> Text) -> Text {
+  var offers = List<Text>()
+  loop {
+    offer = respell(hint, offers.size + 1)
+    if not unusable.has(offer) { return offer }
+    if offers.has(offer) { fail RepeatedOffer { hint } }
+    offers.push(offer)
+  }
+}
+
 pub fn without_hints(term: Term) -> Term { map_hints(term, _ => "_") }
 
 // Leaves out all that equality ignores.
