@@ -84,8 +84,8 @@ Import `Syntax` by name wherever you call these.
 | `term.free_names()`, `term.has_free(name)` | Finds the free variables. |
 | `term.is_locally_closed()` | Says whether every position has its binder. Check this of a term that's read from outside. |
 | `a.is_alpha_equal(b)` | Compares terms, ignoring bound names. Your tree's own `==` compares the hints too. |
-| `term.readable(reserved)` | Returns a `tree` to print, with every variable spelled out. Pass your keywords and constants as `reserved`. |
-| `binders.readable_together(terms, reserved)` | The same for several terms, such as a goal and its hypotheses. |
+| `term.readable(reserved, respell)` | Returns a `tree` to print, with every variable spelled out. Pass your keywords and constants as `reserved`. Both arguments are optional. |
+| `binders.readable_together(terms, reserved, respell)` | The same for several terms, such as a goal and its hypotheses. |
 | `tree.bind_names()` | Turns a tree whose variables are all names, from a parser or from `readable`, into a term. |
 | `supply.fresh(hint)`, `supply.fresh_names(pattern)` | Makes names that differ from every written name, and from each other. |
 | `supply.avoid(term.free_names())` | Keeps a supply clear of a term that was saved earlier, or made with another supply. |
@@ -93,6 +93,28 @@ Import `Syntax` by name wherever you call these.
 Print only what `readable` returns, since a term's hints may clash. And don't compute with that tree
 until `bind_names` has turned it back. Even then a fresh free name comes back as a written one, `x`
 for `x#1`, so keep the original term if you still have to close it.
+
+## Choosing new spellings
+
+A variable that has to give up its hint is numbered, so `x` becomes `x1`, but `-` becomes `-1`. If
+that isn't a name in your language, pass a function from a hint and a number to a spelling.
+
+```stet
+fn primes(hint: Str, number: Int) -> Text { hint + "'".repeat(number) }
+
+test "a variable that gives way gets a prime" {
+  (minus, g) = (Name("-"), Name("g"))
+  term = lambda([minus], :apply(variable(minus), variable(g))).substitute(g, variable(minus))
+  expect print(term.readable(respell: primes).tree) == "fn -' => (-' -)"
+}
+```
+
+The numbers count from 1. The variable takes the first offer that isn't reserved, and that no
+variable in the terms has as a hint or has been given. If your function offers one spelling twice
+for a hint before a usable one, the call fails with `:repeated_offer(hint)`.
+
+It has to be a named function, and not a closure. To give it more, pass a call with `_` for the hint
+and the number, as in `respell: with_mark(_, _, "*")`.
 
 ## Describing your binders
 
@@ -159,7 +181,9 @@ leaves, pairs, and binders of one child. They don't cover your tree's five funct
   if the supply has avoided the body's free names and the pattern has each variable that's used.
 - In a readable term, each bound variable's spelling leads to its own binder, and no free name's
   leads to any. No two free names are spelled alike, and a written one keeps its spelling. That
-  holds for terms that are shown together too. It fails exactly when a term isn't locally closed.
+  holds for terms that are shown together too, and whatever your respelling function returns. It
+  fails if a term isn't locally closed. Otherwise it can only fail with `:repeated_offer`, and only
+  if you gave it a function.
 - In a readable term, only a written free name is ever spelled as one of your reserved words.
 - `bind_names` binds each written name to the nearest binder of its spelling, and changes nothing
   else. So a readable term that had no fresh free names reads back the same, apart from its hints.
@@ -190,6 +214,7 @@ alone cover:
   that the walk reports the right hints, and no clash that isn't there.
 - Who gives way in a clash, what a new spelling looks like, the order of `free_names`, and which
   error a failure gives.
+- That a variable takes your function's first usable offer, and that only a repeat fails the call.
 - Saving variables and patterns, and children that are `Frozen` or in a `Map`.
 
 ## What's checked of your tree

@@ -125,6 +125,23 @@ fn print_then_read(term: Sample, reserved: Set<Text>) -> Sample fails BindingErr
   reread
 }
 
+// The same, whatever a respelling function returns. A proof only covers the functions that the
+// package stores, and this table can stand for any.
+fn respell_then_read(term: Sample, reserved: Set<Text>, offers: Map<(Text, Int), Text>) -> Sample
+    fails BindingError {
+  claim if succeeds and term.has_no_fresh_names() { result.is_like(term) }
+
+  printed = term.readable(reserved, offer_from(_, _, offers))
+  Readable { tree, spellings: spelled } = printed
+  reread = tree.bind_names()
+  proof if term.has_no_fresh_names() { reads_back(term, tree, reread, [], spelled) }
+  reread
+}
+
+fn offer_from(hint: Str, number: Int, offers: Map<(Text, Int), Text>) -> Text {
+  offers.get((hint, number)) else ""
+}
+
 spec fn Sample.has_no_fresh_names(self) -> Bool {
   match self {
     :variable(:free(name), _) => name.serial == 0

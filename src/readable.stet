@@ -11,12 +11,28 @@ pub data Readable<T> {
   spellings: Map<Name, Text>,
 }
 
+// Your own way to respell a variable that gives up its hint. Given the hint and a number, counted
+// from 1, it offers a spelling. It's a stored function, so a closure won't do.
+pub type Respell = spellings.Respell
+
 // Spells out every variable. Each keeps its hint, unless that would capture another variable, is
 // taken by an earlier one in its pattern, or is `reserved`, as your keywords and constants should
-// be. It fails if the term isn't locally closed.
-pub fn Syntax.readable(take self, reserved: Set<Text> = Set()) -> Readable<Self>
-    fails BindingError {
-  claim if (old self).is_sample() { succeeds == (old self).sample().is_scoped([]) }
+// be. Then it takes the first offer of `respell` that isn't reserved or in use, or with no
+// `respell` it's numbered. It fails if the term isn't locally closed, or if an offer for a hint is
+// repeated before a usable one.
+pub fn Syntax.readable(
+  take self,
+  reserved: Set<Text> = Set(),
+  respell: Respell? = none,
+) -> Readable<Self> fails BindingError {
+  claim if (old self).is_sample() {
+    if not (old self).sample().is_scoped([]) {
+      fails
+    } else {
+      succeeds or (respell is not none and fails :repeated_offer(_))
+    }
+  }
+
   claim if (old self).is_sample() and succeeds {
     (old self).sample().is_printed_as(result.tree.sample(), [], result.spellings)
       and spells_apart(result.spellings)
@@ -26,7 +42,7 @@ pub fn Syntax.readable(take self, reserved: Set<Text> = Set()) -> Readable<Self>
     result.tree.sample().hints_avoid(reserved) and fresh_names_avoid(result.spellings, reserved)
   }
 
-  var all = readable_together([self], reserved)
+  var all = readable_together([self], reserved, respell)
   Readable { tree: all.tree.remove(0), spellings: all.spellings }
 }
 
@@ -35,9 +51,14 @@ pub fn Syntax.readable(take self, reserved: Set<Text> = Set()) -> Readable<Self>
 pub fn readable_together<T: Syntax>(
   take terms: List<T>,
   reserved: Set<Text> = Set(),
+  respell: Respell? = none,
 ) -> Readable<List<T>> fails BindingError {
   claim if are_samples(old terms) {
-    succeeds == every term in old terms { term.sample().is_scoped([]) }
+    if every term in old terms { term.sample().is_scoped([]) } {
+      succeeds or (respell is not none and fails :repeated_offer(_))
+    } else {
+      fails
+    }
   }
 
   claim if are_samples(old terms) and succeeds {
@@ -57,7 +78,10 @@ pub fn readable_together<T: Syntax>(
   survey = survey_all(edit trees)
   if survey.error is some(error) { fail error }
 
-  chosen = survey.choose(reserved)
+  chosen = survey.choose(reserved, respell) catch spellings.RepeatedOffer { hint } {
+    fail :repeated_offer(hint)
+  }
+
   spec stamped = trees
   respell_all(edit trees, chosen)
   proof if are_samples(old terms) { all_are_printed(old terms, stamped, trees, survey, chosen) }
@@ -82,9 +106,11 @@ fn survey_all<T: Syntax>(edit trees: List<T>) -> Survey {
 // A spelling for each free name, and for each bound variable by its number.
 type Choice { free: Map<Name, Text>, bound: List<Text> }
 
-fn Survey.choose(self, reserved: Set<Text>) -> Choice {
-  claim if @is_sound() { result.avoids_clashes(self) and spells_apart(result.free) }
-  claim if @is_sound() {
+fn Survey.choose(self, reserved: Set<Text>, respell: Respell?) -> Choice
+    fails spellings.RepeatedOffer {
+  claim if respell is none { succeeds }
+  claim if @is_sound() and succeeds { result.avoids_clashes(self) and spells_apart(result.free) }
+  claim if @is_sound() and succeeds {
     fresh_names_avoid(result.free, reserved)
       and every spelling in result.bound { not reserved.has(spelling) }
   }
@@ -92,7 +118,7 @@ fn Survey.choose(self, reserved: Set<Text>) -> Choice {
   // Written names go first, so that the others give way to them.
   names = @free.keys().sorted_by(name => name.serial > 0)
   usages = names.map(name => @usage_of(name)) + @bound
-  var chosen = spellings.choose(usages, reserved)
+  var chosen = spellings.choose(usages, reserved, respell)
   proof if @is_sound() {
     prove every later, name in names {
       every earlier in 0..later {

@@ -12,6 +12,11 @@ pub data Usage {
   is_written: Bool = false,
 }
 
+// A user's way of respelling, which makes an offer for a hint and a number.
+pub type Respell = fn(Str, Int) -> Text
+
+pub data RepeatedOffer { hint: Text }
+
 // Whether `earlier` is mentioned in the scope of `later`, which would capture it if the two were
 // spelled alike.
 pub spec fn clashes(earlier: Usage, later: Usage) -> Bool {
@@ -20,20 +25,26 @@ pub spec fn clashes(earlier: Usage, later: Usage) -> Bool {
 
 // Returns a spelling for each variable. They come in the order that their scopes start, and when
 // two clash, it's the later that gives up its hint.
-pub fn choose(usages: [Usage], reserved: Set<Text>) -> List<Text> {
+pub fn choose(usages: [Usage], reserved: Set<Text>, respell: Respell? = none) -> List<Text>
+    fails RepeatedOffer {
   require every at in 1..usages.size { usages[at - 1].start <= usages[at].start }
   require every usage in usages {
     usage.mentions.is_sorted() and every time in usage.mentions { time < usage.end }
   }
 
-  claim result.size == usages.size
-  claim never_captures(usages, result)
-  claim keeps_hints(usages, result, reserved)
-  claim every at, spelling in result {
-    spelling == usages[at].hint or every other in usages { spelling != other.hint }
+  claim if respell is none { succeeds }
+  claim if succeeds { result.size == usages.size }
+  claim if succeeds { never_captures(usages, result) }
+  claim if succeeds { keeps_hints(usages, result, reserved) }
+  claim if succeeds {
+    every at, spelling in result {
+      spelling == usages[at].hint or every other in usages { spelling != other.hint }
+    }
   }
 
-  claim every at, spelling in result { usages[at].is_written or not reserved.has(spelling) }
+  claim if succeeds {
+    every at, spelling in result { usages[at].is_written or not reserved.has(spelling) }
+  }
 
   // A new spelling differs from every hint, so that it never costs another variable its own.
   var inventor = Inventor { taken: Set.of(usages.map(usage => usage.hint)) }
@@ -70,7 +81,9 @@ pub fn choose(usages: [Usage], reserved: Set<Text>) -> List<Text> {
 
     is_allowed = usage.is_written or not reserved.has(usage.hint)
     is_kept = is_allowed and holders.get_or_insert(usage.hint, Holders {}).admit(usage)
-    spellings.push(if is_kept { usage.hint } else { inventor.invent(usage.hint, reserved) })
+    spellings.push(
+      if is_kept { usage.hint } else { inventor.invent(usage.hint, reserved, respell) }
+    )
   }
 
   spellings
@@ -129,23 +142,53 @@ fn Holders.admit(edit self, usage: Usage) -> Bool {
   true
 }
 
-// Makes up spellings. It remembers each stem's last number, so as not to count from 1 every time.
+// Makes up spellings. It remembers how far it has counted, so as not to start from 1 every time.
 // The reserved words aren't copied into `taken`, since they may far outnumber a term's variables.
-type Inventor { taken: Set<Text>, last_numbers: Map<Text, Int> = Map() }
+type Inventor {
+  taken: Set<Text>,
+  last_numbers: Map<Text, Int> = Map(),
+  // All that the user's function has offered for each hint. None of it is usable any more.
+  offers: Map<Text, Set<Text>> = Map(),
+}
 
-// Numbers a hint, so x becomes x1. An underscore keeps x1 from becoming x11.
-fn Inventor.invent(edit self, hint: Str, reserved: Set<Text>) -> Text {
-  claim not (old @taken).has(result) and @taken.has(result) and not reserved.has(result)
+fn Inventor.invent(edit self, hint: Str, reserved: Set<Text>, respell: Respell?) -> Text
+    fails RepeatedOffer {
+  claim if respell is none { succeeds }
+  claim if succeeds {
+    not (old @taken).has(result) and @taken.has(result) and not reserved.has(result)
+  }
+
   claim every word in old @taken { @taken.has(word) }
 
+  spelling = if respell is some(own) {
+    @first_offer(hint, reserved, own)
+  } else {
+    @numbered(hint, reserved)
+  }
+
+  @taken.add(spelling)
+  spelling
+}
+
+// Only so many spellings are unusable, so this ends unless an offer is repeated.
+fn Inventor.first_offer(edit self, hint: Str, reserved: Set<Text>, respell: Respell) -> Text
+    fails RepeatedOffer {
+  edit offers = @offers.get_or_insert(hint, Set())
+  loop {
+    spelling = respell(hint, offers.size + 1)
+    if not offers.add(spelling) { fail RepeatedOffer { hint } }
+    if not @taken.has(spelling) and not reserved.has(spelling) { return spelling }
+  }
+}
+
+// Numbers a hint, so x becomes x1. An underscore keeps x1 from becoming x11. This never repeats
+// itself, so it's spared the cost of remembering its offers.
+fn Inventor.numbered(edit self, hint: Str, reserved: Set<Text>) -> Text {
   stem = if hint.bytes.last() is some('0'..='9') { "{hint}_" } else { "{hint}" }
   edit number = @last_numbers.get_or_insert(stem, 0)
   loop {
     number += 1
     spelling = "{stem}{number}"
-    if not @taken.has(spelling) and not reserved.has(spelling) {
-      @taken.add(spelling)
-      return spelling
-    }
+    if not @taken.has(spelling) and not reserved.has(spelling) { return spelling }
   }
 }

@@ -75,7 +75,12 @@ fn exercise_clashes(depth: Size) {
 
   readable = timed("readable", () => term.readable())
   check("read back", () => readable.tree.bind_names().is_alpha_equal(term))
+
+  respelled = timed("readable, respelling my way", () => term.readable(respell: subscripted))
+  check("read back", () => respelled.tree.bind_names().is_alpha_equal(term))
 }
+
+fn subscripted(hint: Str, number: Int) -> Text { "{hint}_{number}" }
 
 // Answers that depend on counting every binder, or every variable of a pattern.
 fn exercise_far_ends(size: Size) {
@@ -123,6 +128,10 @@ fn exercise_tables(size: Size) {
   // The binder has to be respelled, so the search for a new spelling is timed too.
   term = nested(1, :add(position(0, 0), name("x")))
   check_is_quick("readable", () => term.readable(reserved).spellings.size == 1)
+  check_is_quick("readable, respelling my way", () => {
+    term.readable(reserved, subscripted).spellings.size == 1
+  })
+
   check_is_quick("readable_together", () => {
     binders.readable_together([term, constant], reserved).spellings.size == 2
   })

@@ -8,6 +8,7 @@ trap 'rm tmp/readme.stet' EXIT
 
 stet run tmp/readme.stet > tmp/readme.out
 printf '%s\n' 'fn y1 => (y y1)' true '[y, y#1]' true | diff - tmp/readme.out
+stet test tmp/readme.stet
 
 sed '/fn set_variable/,/^  }/d' tmp/readme.stet > tmp/misuse.stet
 trap 'rm tmp/readme.stet tmp/misuse.stet' EXIT

@@ -2,21 +2,12 @@
 
 import random
 
-import binders { Name, Readable, Syntax }
+import binders { Name, Pattern, Readable, Supply, Syntax }
 
 import ./model
 import ./terms { Term, parse }
 
 fn primes(hint: Str, number: Int) -> Text { hint + "'".repeat(number) }
-
-// The package has no way to be given the function.
-fn respelled(
-  take all: List<Term>,
-  reserved: Set<Text>,
-  take _respell: fn(Str, Int) -> Text,
-) -> Readable<List<Term>> {
-  binders.readable_together(all, reserved)
-}
 
 fn with_g_as(value: Str, named: Str) -> Term {
   parse(named).bind_names().substitute(Name("g"), parse(value))
@@ -24,8 +15,48 @@ fn with_g_as(value: Str, named: Str) -> Term {
 
 test "a variable that gives way is spelled as my language allows" {
   term = with_g_as("-", "fn([-: call(- g)])")
-  expect "{respelled([term], Set(), primes).tree[0]}" == "fn([-': call(-' -)])"
+  expect "{term.readable(respell: primes).tree}" == "fn([-': call(-' -)])"
   expect "{term.readable().tree}" == "fn([-1: call(-1 -)])"
+}
+
+test "an empty hint is respelled too" {
+  term = Term.node("fn", [:scope(Pattern { hints: ["", ""] }, [:child(parse("^0.1"))])])
+  expect "{term.readable(respell: primes).tree}" == "fn([ ': '])"
+}
+
+test "an offer is passed over if it's a hint or is reserved" {
+  term = with_g_as("call(x x')", "fn([x: call(x g)])")
+  expect "{term.readable(respell: primes).tree}" == "fn([x'': call(x'' call(x x'))])"
+  expect "{term.readable(Set<Text>.of(["x''"]), primes).tree}"
+    == "fn([x''': call(x''' call(x x'))])"
+}
+
+test "fresh names are respelled in the order of their terms" {
+  var supply = Supply.new()
+  names = List.filled_by(3, _ => supply.fresh("n"))
+  readable =
+    binders.readable_together(names.map(name => Term.from_variable(:free(name))), respell: primes)
+  expect readable.tree == [parse("n"), parse("n'"), parse("n''")]
+  expect names.map(name => readable.spellings[name]) == ["n", "n'", "n''"]
+}
+
+fn always_v(_hint: Str, _number: Int) -> Text { "v" }
+
+fn shown_with_v(value: Str, named: Str) -> Text {
+  "{with_g_as(value, named).readable(respell: always_v).tree}"
+}
+
+test "a function that repeats itself only fails when another spelling is needed" {
+  expect shown_with_v("x", "fn([x: fn([x: x])])") == "fn([x: fn([x: x])])"
+  expect shown_with_v("x", "fn([x: call(x g)])") == "fn([v: call(v x)])"
+  expect shown_with_v("call(x y)", "fn([x: fn([y: call(call(x y) g)])])") fails :repeated_offer("y")
+}
+
+fn stutter(hint: Str, number: Int) -> Text { primes(hint, max(number - 1, 1)) }
+
+test "an offer that an earlier variable took counts toward a repeat" {
+  expect parse("f(x x#1)").readable(respell: stutter).tree == parse("f(x x')")
+  expect parse("f(x x#1 x#2)").readable(respell: stutter) fails :repeated_offer("x")
 }
 
 // Offers what's most likely to go wrong: other hints, what's offered for other hints, an empty
@@ -66,14 +97,15 @@ test "whoever gives way takes the first usable offer, and keeps its meaning" (se
     for at, hint in hints {
       if expected[at] == hint { continue }
       expected[at] = model.first_usable(hint, unusable, respell) catch _ {
-        expect respelled(all, reserved, respell) fails :repeated_offer(named) and named == hint
+        expect binders.readable_together(all, reserved, respell) fails :repeated_offer(named)
+          and named == hint
         return
       }
 
       unusable.add(expected[at])
     }
 
-    readable = respelled(all, reserved, respell)
+    readable = binders.readable_together(all, reserved, respell)
     expect spellings_in(readable, free) == expected
 
     meant = model.map_variables(whole, (variable, _) => match variable {
