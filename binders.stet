@@ -11,7 +11,8 @@ import json { Json }
 import ./src/spellings
 
 part src/walk, src/queries, src/supply, src/binding, src/substitution, src/equality
-part src/named, src/readable, src/sample, src/meaning, src/laws, proofs/lemmas, proofs/readable
+part src/named, src/readable, src/checking
+part src/sample, src/meaning, src/laws, proofs/lemmas, proofs/readable
 
 // The name of a free variable. Its serial is 0 if a person wrote it, and otherwise tells it apart
 // from other names that have the same spelling.

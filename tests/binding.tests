@@ -106,6 +106,12 @@ test "a variable keeps what else its node holds, and a shared child isn't change
   expect body.open([Name("x")]) == term
 }
 
+test "the check accepts a shared child that's handed over in both its places" {
+  x = Frozen.of(Located.variable(:free(Name("x")), 7))
+  both = Frozen.of(Located.pair(x, x))
+  expect Located.pair(both, both).check_tree() succeeds
+}
+
 test "equality ignores what the tree's own comparison does, and leaves shared children whole" {
   on_line_1 = Frozen.of(Located.variable(:free(Name("x")), 1))
   on_line_2 = Frozen.of(Located.variable(:free(Name("x")), 2))

@@ -57,6 +57,15 @@ test "the order of a record's fields matters unless they're handed over sorted" 
   expect Keyed.sorted(fields).is_alpha_equal(:sorted(reordered))
 }
 
+test "the check accepts children and patterns that are in Maps" (seed: u32) {
+  fields = Map<Text, Keyed>.of_pairs([("width", variable("x")), ("height", variable("x"))])
+  expect Keyed.record(fields).check_tree() succeeds
+  expect Keyed.sorted(fields).check_tree() succeeds
+
+  var shape = random.new(seed), rng = random.new(seed)
+  expect random_keyed(edit shape, edit rng, 3).check_tree() succeeds
+}
+
 test "queries differ if they select from different tables" {
   users = ("users", Pattern { hints: ["name"] })
   orders = ("orders", Pattern { hints: ["total"] })
