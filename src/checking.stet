@@ -4,6 +4,12 @@ part of binders
 
 // What `check_tree` can find wrong with a tree's functions.
 pub type Mistake =
+  | child_twice
+  | pattern_twice
+  | child_change_dropped
+  | pattern_change_dropped
+  // What a node hands over, or in which order, changes from one call to the next.
+  | unsteady
   | wrong_from_variable
   | wrong_set_variable
   | variable_has_child
@@ -13,6 +19,12 @@ pub type Mistake =
 Mistake is Shown {
   fn text(self) -> Text {
     match self {
+      :child_twice => "map_children handed over a child twice"
+      :pattern_twice => "map_children handed over a pattern twice"
+      :child_change_dropped => "map_children dropped a change to a child"
+      :pattern_change_dropped => "map_children dropped a change to a pattern"
+      :unsteady => "map_children changed what it hands over between two calls, as it does if it "
+        + "reorders its children, or hands over a child and also a part of that child"
       :wrong_from_variable => "as_variable didn't return what from_variable was given"
       :wrong_set_variable => "as_variable didn't return what set_variable was given"
       :variable_has_child => variable_has_child
@@ -30,16 +42,15 @@ pub fn Syntax.check_tree(self) fails Mistake {
     check_holds(Self.from_variable(probe), probe, :wrong_from_variable)
   }
 
-  // Each node is checked before its children are. A walk would take exponential time on nodes that
-  // hand a child over twice.
-  var pending: List<Self> = [self]
-  while pending.pop() is some(node) {
-    if node.as_variable() is some(variable) {
-      check_variable(node, variable)
-    } else {
-      pending.append(check_node(node))
-    }
-  }
+  check_subtree(self)
+}
+
+// Each node is checked before its children are. The package's walk would panic at some mistakes,
+// and take exponential time on nodes that hand a child over twice.
+// allow(may-not-terminate): `map_children` only hands over parts of a node, and trees are finite.
+fn check_subtree<T: Syntax>(take term: T) fails Mistake {
+  if term.as_variable() is some(variable) { return check_variable(term, variable) }
+  for child in take check_node(term) { check_subtree(child) }
 }
 
 // Two variables of each kind, which differ in every field. The numbers are small, since a tree may
@@ -75,14 +86,68 @@ fn check_is_childless<T: Syntax>(variable: T) fails Mistake {
   if not look_at(edit scratch).is_empty() { fail :variable_has_child }
 }
 
-// Checks a node that isn't a variable, and returns its children.
+// Checks a node that isn't a variable, and returns its children. It puts a different mark in each
+// child and hint, and looks to see that they all stayed.
 fn check_node<T: Syntax>(take whole: T) -> List<T> fails Mistake {
   var node = whole
-  check_scopes(look_at(edit node))
+  sights = look_at(edit node)
+  check_scopes(sights)
 
-  var dismantler = Dismantler<T> { pending: [] }
-  node.map_children(edit dismantler)
-  take dismantler.pending
+  var marker = check_marks_stay(edit node, sights, :positions)
+
+  // A node may keep only one kind of variable, so try the other too.
+  if node.as_variable() is none { _ = check_marks_stay(edit node, marker.marks, :names) }
+  take marker.replaced
+}
+
+// `sights` are what the node hands over when nothing is changed.
+fn check_marks_stay<T: Syntax>(edit node: T, sights: [Sight], kind: MarkKind) -> Marker<T>
+    fails Mistake {
+  var marker = Marker<T> { kind }
+  node.map_children(edit marker)
+  if marker.found != sights { fail why_found_changed(marker.found, sights, marker.marks) }
+
+  // A wrapper, such as a pair of brackets, may count as the variable that's now inside it.
+  kept = if node.as_variable() is some(mark) {
+    [Sight.child(mark)].list()
+  } else {
+    look_at(edit node)
+  }
+
+  if kept != marker.marks { fail why_marks_changed(kept, marker.marks, sights) }
+  marker
+}
+
+// If the marker met a mark that it had only just made, it was handed the same thing again.
+fn why_found_changed(found: [Sight], expected: [Sight], marks: [Sight]) -> Mistake {
+  at = first_difference(found, expected) else return :unsteady
+  if not marks[..at].has(found[at]) { return :unsteady }
+  match (found[at], expected[at]) {
+    (:child(_), :child(_)) => :child_twice
+    (:enter(_), :enter(_)) => :pattern_twice
+    else => :unsteady
+  }
+}
+
+// A mark that has turned up in another's place wasn't dropped, but moved.
+fn why_marks_changed(kept: [Sight], marks: [Sight], before: [Sight]) -> Mistake {
+  at = first_difference(kept, marks) else return :unsteady
+  if kept[at] != before[at] and marks.has(kept[at]) { return :unsteady }
+  match (kept[at], marks[at]) {
+    (:child(_), :child(_)) => :child_change_dropped
+    (:enter(_), :enter(_)) => :pattern_change_dropped
+    else => :unsteady
+  }
+}
+
+// This is none if the lists differ in size, since their places then don't correspond.
+fn first_difference(a: [Sight], b: [Sight]) -> Size? {
+  if a.size != b.size { return none }
+  for at, sight in a {
+    if sight != b[at] { return at }
+  }
+
+  none
 }
 
 fn check_scopes(sights: [Sight]) fails Mistake {
@@ -114,4 +179,51 @@ Onlooker<T: Syntax> is Visitor<T> {
   fn child(edit self, edit term: T) { @sights.push(:child(term.as_variable())) }
   fn enter(edit self, edit pattern: Pattern) { @sights.push(:enter(pattern)) }
   fn leave(edit self) { @sights.push(:leave) }
+}
+
+type MarkKind = positions | names
+
+// Marks what it's handed, and notes what it found in each place and what it put there. A mark
+// always differs from what it replaces, or it would seem to stay in a node that dropped it.
+type Marker<T> {
+  kind: MarkKind,
+  hint_count: Size = 0,
+  found: List<Sight> = [],
+  marks: List<Sight> = [],
+  replaced: List<T> = [],
+}
+
+Marker<T: Syntax> is Visitor<T> {
+  fn child(edit self, edit term: T) {
+    found = term.as_variable()
+    mark: Variable = match @kind {
+      :positions => {
+        depth: Size = if found is :bound(Position { depth: 0, .. }) { 1 } else { 0 }
+        :bound(Position { depth, index: @marks.size })
+      }
+      // These only ever replace positions.
+      :names => :free(Name { spelling: stamp(@marks.size), serial: 1 })
+    }
+
+    @found.push(:child(found))
+    @marks.push(:child(mark))
+    @replaced.push(replace(edit term, T.from_variable(mark)))
+  }
+
+  // The pattern keeps its size, as it does in every other call, since a node may rely on that.
+  fn enter(edit self, edit pattern: Pattern) {
+    @found.push(:enter(pattern))
+    for edit hint in pattern.hints {
+      number = 2 * @hint_count
+      hint = stamp(if hint == stamp(number) { number + 1 } else { number })
+      @hint_count += 1
+    }
+
+    @marks.push(:enter(pattern))
+  }
+
+  fn leave(edit self) {
+    @found.push(:leave)
+    @marks.push(:leave)
+  }
 }

@@ -48,12 +48,18 @@ fn check(title: Str, holds: fn() -> Bool fails binders.BindingError) {
   if not timed(title, holds) { panic("a wrong answer") }
 }
 
+fn passes_check(term: Expr) -> Bool {
+  term.check_tree() catch _ { return false }
+  true
+}
+
 fn exercise(title: Str, take parsed: Expr) {
   Console.print("{title}")
   free = Name("free")
   term = timed("bind_names", () => parsed.bind_names())
   check("free_names", () => term.free_names().keys() == [free])
   check("is_locally_closed", () => term.is_locally_closed())
+  check("check_tree", () => passes_check(term))
 
   body = timed("close", () => term.close([free]))
   reopened = timed("open", () => body.open([free]))
