@@ -37,6 +37,8 @@ Mistake is Shown {
 // Tries your tree's functions on each node of this term, and fails at the first mistake. It's for
 // your tests. It can't see a child or a pattern that `map_children` never hands over.
 pub fn Syntax.check_tree(self) fails Mistake {
+  claim if @is_sample() { succeeds }
+
   // The package builds variables for any term, even one that has none.
   for probe in probes {
     check_holds(Self.from_variable(probe), probe, :wrong_from_variable)
@@ -49,8 +51,16 @@ pub fn Syntax.check_tree(self) fails Mistake {
 // and take exponential time on nodes that hand a child over twice.
 // allow(may-not-terminate): `map_children` only hands over parts of a node, and trees are finite.
 fn check_subtree<T: Syntax>(take term: T) fails Mistake {
-  if term.as_variable() is some(variable) { return check_variable(term, variable) }
-  for child in take check_node(term) { check_subtree(child) }
+  claim if (old term).is_sample() { succeeds }
+
+  var pending: List<T> = [term]
+  while pending.pop() is some(node) {
+    if node.as_variable() is some(variable) {
+      check_variable(node, variable)
+    } else {
+      pending.append(check_node(node))
+    }
+  }
 }
 
 // Two variables of each kind, which differ in every field. The numbers are small, since a tree may
@@ -86,17 +96,28 @@ fn check_is_childless<T: Syntax>(variable: T) fails Mistake {
   if not look_at(edit scratch).is_empty() { fail :variable_has_child }
 }
 
-// Checks a node that isn't a variable, and returns its children. It puts a different mark in each
-// child and hint, and looks to see that they all stayed.
+// Checks a node that isn't a variable, and returns the children that are still to be checked. It
+// puts a different mark in each child and hint, and looks to see that they all stayed.
 fn check_node<T: Syntax>(take whole: T) -> List<T> fails Mistake {
+  require whole.as_variable() is none
+
+  claim if (old whole).is_sample() { succeeds }
+
   var node = whole
   sights = look_at(edit node)
   check_scopes(sights)
 
   var marker = check_marks_stay(edit node, sights, :positions)
 
+  // A node that hands over itself looks like a wrapper, and would keep the loop going for ever.
+  // This way it runs out of stack, as it does in the other calls.
+  if node.as_variable() is not none {
+    for inner in take marker.replaced { check_subtree(inner) }
+    return []
+  }
+
   // A node may keep only one kind of variable, so try the other too.
-  if node.as_variable() is none { _ = check_marks_stay(edit node, marker.marks, :names) }
+  _ = check_marks_stay(edit node, marker.marks, :names)
   take marker.replaced
 }
 

@@ -72,6 +72,13 @@ fn sample_is_locally_closed(term: Sample) -> Bool {
   term.is_locally_closed()
 }
 
+// Sample's functions are right, so the check has nothing to report.
+fn sample_check_tree(term: Sample) fails Mistake {
+  claim succeeds
+
+  term.check_tree()
+}
+
 // Substituting loses no variable to a binder, and makes none up.
 fn substitute_captures_nothing(term: Sample, name: Name, value: Sample) -> Sample {
   claim every referent: Referent {

@@ -151,6 +151,9 @@ fn main() {
   exercise_far_ends(100_000)
   exercise_tables(200_000)
 
+  Console.print("300,000 nested binders")
+  check("check_tree", () => passes_check(nested(300_000, name("x"))))
+
   Console.print("opening each of 2,000 nested binders in turn, which is quadratic")
   var supply = Supply.new()
   term = deep(2000).bind_names()
