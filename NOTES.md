@@ -1,7 +1,8 @@
 # Notes
 
 ## Open questions about the spec
-None.
+- Should `check_tree` catch a pattern with no variables that's handed over twice? It doesn't. It
+  would have to add a hint, and a right tree may rely on its patterns keeping their size.
 
 ## Rules that must always hold
 1. Substituting never changes what any variable refers to: nothing is captured.
@@ -15,7 +16,6 @@ None.
 7. The check never reports a mistake in a tree whose functions are right.
 
 ## Other rules that a user would notice
-- A tree without `set_variable` doesn't compile.
 - If a name is listed twice in a pattern, `close` and `bind_names` bind the later one. `readable`
   keeps the hint for the earlier one.
 - `open` and `instantiate` don't see the pattern, so they accept more or fewer items than it has, as
@@ -24,9 +24,8 @@ None.
 - Harmless shadowing is kept, so `fn x => fn x => x` prints as it is.
 - In a clash, a written free name wins, then a fresh one (the first to occur), then the outer
   binder.
-- A variable that gives way, bound or fresh, takes the respelling function's offer with the lowest
-  number that isn't reserved, and that no variable in the terms has as a hint or as a spelling. If
-  the function offers one spelling twice for a hint before a usable one, the call fails.
+- The respelling function serves fresh names and bound variables alike. An offer that an earlier
+  variable with the same hint took counts as the first of a repeat.
 - With no respelling function, a new spelling is the hint and a number, as in `x1`, or `x1_1` if the
   hint ends in a digit. So `_ _` prints as `_ _1`.
 - A written free name keeps its spelling even if that's reserved, since people keep their constants
@@ -35,9 +34,6 @@ None.
 - `readable` fails on a term that isn't locally closed.
 - The checks on `map_children` don't wait for a wrong answer: `readable` panics at a pattern that's
   handed over twice even if none of its hints would change.
-- The check of a tree's functions fails, and doesn't panic, at a child or a pattern that's handed
-  over twice or whose change is dropped, a variable that doesn't read back or has a child, and a
-  node that doesn't leave just the binders that it enters.
 - Two nodes that hand over their children in different orders are different, even if `==` ignores
   that, as it does for a `Map`.
 - `free_names` lists names in the order that `map_children` first reaches them.

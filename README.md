@@ -10,6 +10,7 @@ Add it with `stet add DIR local/binders`, where DIR is this folder.
 ## An example
 
 Put a `Variable` in your variable nodes and a `Pattern` in your binders, and write five functions.
+All of them are required.
 
 ```stet
 import local/binders { Name, Pattern, Supply, Syntax, Variable, Visitor }
@@ -87,6 +88,7 @@ Import `Syntax` by name wherever you call these.
 | `term.readable(reserved, respell)` | Returns a `tree` to print, with every variable spelled out. Pass your keywords and constants as `reserved`. Both arguments are optional. |
 | `binders.readable_together(terms, reserved, respell)` | The same for several terms, such as a goal and its hypotheses. |
 | `tree.bind_names()` | Turns a tree whose variables are all names, from a parser or from `readable`, into a term. |
+| `term.check_tree()` | For your tests. Tries your five functions on each node of a term, and fails with the `Mistake` that it meets. |
 | `supply.fresh(hint)`, `supply.fresh_names(pattern)` | Makes names that differ from every written name, and from each other. |
 | `supply.avoid(term.free_names())` | Keeps a supply clear of a term that was saved earlier, or made with another supply. |
 
@@ -149,8 +151,8 @@ in `if edit self is :variable(current, _) { current = variable }`. Every call th
 ## Cost
 
 Each call takes time in proportion to the terms that it reads and writes. On a million nodes that's
-about 0.1 s, or 0.3 s for equality and renaming. Queries and equality work on a copy, so they take
-that long even when the answer is near the root.
+about 0.1 s, or 0.3 s for equality and renaming, and 0.8 s for `check_tree`. Queries and equality
+work on a copy, so they take that long even when the answer is near the root.
 
 Opening and closing each walk the body, so descending through nested binders is quadratic: 2,000 of
 them take about 0.25 s. You can avoid that by not opening, since `instantiate` and `substitute` also
@@ -190,6 +192,7 @@ leaves, pairs, and binders of one child. They don't cover your tree's five funct
 - `free_names` and `has_free` find exactly the free names, and `is_locally_closed` is true exactly
   when every position has its binder and a place in its pattern.
 - A variable that's renamed or renumbered keeps whatever else its node holds.
+- `check_tree` reports no mistake in any term of this tree.
 
 **With any tree:**
 
@@ -215,22 +218,43 @@ alone cover:
 - Who gives way in a clash, what a new spelling looks like, the order of `free_names`, and which
   error a failure gives.
 - That a variable takes your function's first usable offer, and that only a repeat fails the call.
+- That `check_tree` finds and names each mistake, and that it accepts other trees that are right.
 - Saving variables and patterns, and children that are `Frozen` or in a `Map`.
 
-## What's checked of your tree
+## Checking your tree
 
-These mistakes panic when a call meets them:
+A slip in your five functions can give wrong answers in silence. So have a test call `check_tree` on
+a term that has each kind of node. It takes time in proportion to the term, and at any of these it
+fails with a `Mistake` that says which in plain words:
 
-| Mistake | Found by |
+| Mistake | Other calls that panic at it |
 |-|-|
-| A variable reports a child or a binder | Every call |
-| A node doesn't leave just the binders that it enters | Every call but `is_alpha_equal` |
+| A child is handed over twice, or a change to it is dropped | None |
 | A pattern is handed over twice, or a change to its hints is dropped | `readable` and `readable_together`, which are the calls that change hints |
+| What a node hands over changes between calls, as when it reorders its children, or hands over a child and also a part of it | None |
+| `as_variable` doesn't return what `from_variable` or `set_variable` was given | None |
+| A variable reports a child or a binder | All |
+| A node doesn't leave just the binders that it enters | All but `is_alpha_equal` |
 
-Nothing checks the rest, and each can give wrong answers in silence:
+**It can't see a child that's never handed over,** or a pattern. To find one, put a different name
+in each child and expect to get them all back, and use each binder's variable.
 
-- `map_children` leaves out a child or a pattern, hands over a child twice, drops a change to a
-  child, puts a child under the wrong binders, or changes its order from one call to the next.
+```stet
+test "my tree's functions are right, and leave nothing out" {
+  (a, b, x) = (Name("a"), Name("b"), Name("x"))
+  term = Term.apply(variable(a), lambda([x], :apply(variable(x), variable(b))))
+  expect term.check_tree() succeeds
+  expect term.free_names() == Set.of([a, b])
+  expect term.is_locally_closed()
+}
+```
+
+Nor does anything find these:
+
+- `map_children` puts a child under the wrong binders.
+- It mishandles a pattern that has no variables, so give the check patterns that have some.
+- It keeps a child's change only if the new child is a variable, which is all that the check tries.
 - `same_node` ignores a difference that matters, such as which placeholder a `Map` has for a key.
-- `as_variable` doesn't return what `from_variable` or `set_variable` was given.
 - `set_variable` drops something else that the node holds.
+
+A node that hands over itself, in place of its child, runs out of stack, even in `check_tree`.

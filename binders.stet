@@ -54,7 +54,8 @@ pub trait Syntax: Owned + Copy {
   set_variable(edit self, take variable: Variable) uses nothing
 
   // Hands each of this node's children and patterns to the visitor, which may change them. Hand
-  // over each exactly once, in an order that depends only on the node's shape.
+  // over each exactly once, in an order that depends only on the node's shape. `check_tree` tests
+  // that.
   map_children(edit self, edit visitor: any Visitor<Self>) uses nothing
 
   // Compares two nodes apart from their children. Both come with placeholders for their children
