@@ -1,8 +1,7 @@
 # Notes
 
 ## Open questions about the spec
-- Should `check_tree` catch a pattern with no variables that's handed over twice? It doesn't. It
-  would have to add a hint, and a right tree may rely on its patterns keeping their size.
+None.
 
 ## Rules that must always hold
 1. Substituting never changes what any variable refers to: nothing is captured.
@@ -14,6 +13,10 @@
    it did.
 6. A readable term keeps my spellings, apart from those that would clash.
 7. The check never reports a mistake in a tree whose functions are right.
+8. Rewriting never captures a variable or lets one escape its binder. Unless its hole lists it, a
+   variable that's carried over still refers to what it did.
+9. A rule matches exactly when its holes can be filled, within what they list, so that its left side
+   equals the part.
 
 ## Other rules that a user would notice
 - If a name is listed twice in a pattern, `close` and `bind_names` bind the later one. `readable`
@@ -38,3 +41,15 @@
   that, as it does for a `Map`.
 - `free_names` lists names in the order that `map_children` first reaches them.
 - Outside `readable`, a fresh name prints as `x#3`, and a position as `^depth.index`.
+- Making a rule fails, and names the culprit, if a hole is declared twice, lists a spelling twice or
+  isn't on the left, if a listed spelling means nothing somewhere, if a given term has a hole that
+  lists any, or if one of its terms isn't locally closed.
+- A listed spelling means the rule's nearest bound variable with that hint, which is the later one
+  if a pattern has it twice. Failing that, on the right only, it means the term given for it.
+- A term may be given for a spelling that never needs it. It's checked like any other.
+- A hole that appears twice takes equal subterms, and the first is kept, with its hints and lines.
+- Each step rewrites the first part that matches, children before their node, by the earliest rule.
+  A result is finished only if no rule matches anywhere.
+- A bound variable on the right takes the hint of the variable that matched the first on the left
+  with its own hint. That goes for a given term's variables too, and "first" is in the order that
+  `map_children` reaches the patterns.
