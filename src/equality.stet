@@ -47,15 +47,20 @@ fn Dismantler.next_node<T: Syntax>(edit self) -> T? {
 
 Dismantler<T: Syntax> is Visitor<T> {
   fn child(edit self, edit term: T) {
-    placeholder = T.from_variable(:bound(Position { depth: 0, index: @shape.size }))
-    @pending.push(replace(edit term, placeholder))
+    @pending.push(replace(edit term, placeholder<T>(@shape.size)))
     @shape.push(:child)
   }
 
   fn enter(edit self, edit pattern: Pattern) {
-    for edit hint in pattern.hints { hint = "{@shape.size}" }
+    for edit hint in pattern.hints { hint = placeholder_hint(@shape.size) }
     @shape.push(:enter(pattern.hints.size))
   }
 
   fn leave(edit self) { @shape.push(:leave) }
 }
+
+fn placeholder<T: Syntax>(number: Size) -> T {
+  T.from_variable(:bound(Position { depth: 0, index: number }))
+}
+
+fn placeholder_hint(number: Size) -> Text { "{number}" }
