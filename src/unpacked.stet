@@ -7,7 +7,7 @@ part of binders
 type Unpacked<T: Syntax> { head: Frozen<Head<T>>, parts: Frozen<List<Unpacked<T>>> }
 
 type Head<T: Syntax> =
-  // The T is the variable's node, for whatever else that holds.
+  // The T is the variable's node, for whatever else that holds. It may still have an old variable.
   | variable(Variable, T)
   | node(Shell<T>)
   // One of a node's binders, whose parts are what's in its scope. It isn't a term.
@@ -60,4 +60,78 @@ Unpacker<T: Syntax> is Visitor<T> {
     @parts.push(Unpacked.new(:binder(pattern), in_scope))
     @shape.push(:leave)
   }
+}
+
+// Whether two heads are the same, apart from hints and from which variable each one is.
+fn Head.is_like(self, other: Head<T>) -> Bool {
+  match (self, other) {
+    (:variable(variable, node), :variable(_, its_node)) =>
+      with_variable(node, variable).same_node(with_variable(its_node, variable))
+    (:node(shell), :node(its_shell)) =>
+      shell.shape == its_shell.shape and shell.blank.same_node(its_shell.blank)
+    (:binder(pattern), :binder(its_pattern)) => pattern.hints.size == its_pattern.hints.size
+    else => false
+  }
+}
+
+fn Head.as_variable(self) -> Variable? {
+  if self is :variable(variable, _) { variable } else { none }
+}
+
+// How many binders this head's parts are under, if it's under `depth` itself.
+fn Head.depth_inside(self, depth: Size) -> Size {
+  if self is :binder(_) { depth + 1 } else { depth }
+}
+
+fn with_variable<T: Syntax>(node: T, take variable: Variable) -> T {
+  var changed = copy node
+  changed.set_variable(variable)
+  changed
+}
+
+// Puts the term back together.
+// allow(may-not-terminate): each call is on a part of the last.
+fn Unpacked.pack(self) -> T {
+  match @head.value {
+    :variable(variable, node) => with_variable(node, variable)
+    :node(shell) => {
+      var node = copy shell.blank, packer = Packer<T> {}
+      packer.add(@parts.value)
+      node.map_children(edit packer)
+      node
+    }
+    :binder(_) => panic("a binder is only packed with its node")
+  }
+}
+
+// Puts a node's children and hints back. The next of each is the last in its list.
+type Packer<T: Syntax> { children: List<T> = [], patterns: List<Pattern> = [], reports: Size = 0 }
+
+fn Packer.add(edit self, parts: [Unpacked<T>]) {
+  for _, item in reverse parts {
+    if item.head is :binder(pattern) {
+      @add(item.parts.value)
+      @patterns.push(pattern)
+    } else {
+      @children.push(item.pack())
+    }
+  }
+}
+
+const hands_over_more = "map_children handed over more than it did before"
+
+Packer<T: Syntax> is Visitor<T> {
+  fn child(edit self, edit term: T) {
+    term = @children.pop() else panic(hands_over_more)
+    @reports += 1
+  }
+
+  fn enter(edit self, edit pattern: Pattern) {
+    // A pattern that's handed over twice would be left with placeholders for its hints.
+    if pattern.hints.any(hint => hint != placeholder_hint(@reports)) { panic(pattern_not_kept) }
+    pattern = @patterns.pop() else panic(hands_over_more)
+    @reports += 1
+  }
+
+  fn leave(edit self) { @reports += 1 }
 }
