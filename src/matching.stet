@@ -8,14 +8,21 @@ part of binders
 pub fn Syntax.match_rule(self, rule: Rule<Self>) -> Map<Name, Self>? {
   found = try rule.left.match_part(unpack(self))
   var by_hole = Map<Name, Self>()
-  for hole, taken in found.holes { by_hole[hole] = taken.moved_to(taken.place.as_body()).pack() }
+  for hole, taken in found.holes {
+    by_hole[hole] = taken.moved_to(taken.place.as_body(), Map()).pack()
+  }
+
   by_hole
 }
 
 // What a hole took, as it is in the matched part, and the place where it did.
 type Taken<T: Syntax> { term: Unpacked<T>, place: Frozen<Place> }
 
-type Match<T: Syntax> { holes: Map<Name, Taken<T>> = Map() }
+type Match<T: Syntax> {
+  holes: Map<Name, Taken<T>> = Map(),
+  // For each hint on the left, that of the variable that matched the first to have it.
+  hints: Map<Text, Text> = Map(),
+}
 
 // Looking into what a hole takes can be slow, so that waits until all else is known to match.
 fn Template.match_part(self, term: Unpacked<T>) -> Match<T>? {
@@ -50,7 +57,11 @@ fn Match.fill_holes(edit self, template: Template<T>, term: Unpacked<T>) -> Bool
       @holes[hole] = Taken { term, place }
       place.depth == 0 or uses_only_listed(term, place.value, 0)
     }
-    :fixed(_, parts) => {
+    :fixed(head, parts) => {
+      if head is :binder(pattern) and term.head is :binder(matched) {
+        for at, hint in pattern.hints { _ = @hints.get_or_insert(hint, matched.hints[at]) }
+      }
+
       for at, inner in parts {
         if not @fill_holes(inner, term.parts.value[at]) { return false }
       }
@@ -127,18 +138,40 @@ fn Place.as_body(self) -> Place {
   }
 }
 
-// Returns the subterm as it's written at another place of the same hole.
-fn Taken.moved_to(self, to: Place) -> Unpacked<T> {
-  if @place.value == to { @term } else { moved(@term, @place.value, to, 0) }
+// The place of a term that's under none of the rule's binders.
+const top = Place { depth: 0, listed: [] }
+
+// Returns the subterm as it's written at another place of the same hole. `values` has a term, as
+// it's written at the top, for each spelling that's given there.
+fn Taken.moved_to(self, to: Place, values: Map<Text, Unpacked<T>>) -> Unpacked<T> {
+  moved(@term, @place.value, to, values, 0)
 }
 
-fn moved<T: Syntax>(term: Unpacked<T>, from: Place, to: Place, depth: Size) -> Unpacked<T> {
+// allow(may-not-terminate): each call is on a part of the last, or on a value, which lists nothing.
+fn moved<T: Syntax>(
+  term: Unpacked<T>,
+  from: Place,
+  to: Place,
+  values: Map<Text, Unpacked<T>>,
+  depth: Size,
+) -> Unpacked<T> {
+  if depth == 0 and from == to { return term }
+
   if term.head is :variable(variable, node) {
     position = match from.role(variable, depth) {
       :own(_) => return term
       :outside(position) => position.shifted(0, to.depth)
-      :listed(at) if to.listed[at] is :variable(position) => position
-      :listed(_) | :unlisted => panic("a hole only takes the variables that it lists")
+      :listed(at) => match to.listed[at] {
+        :variable(position) => position
+        :given(spelling) => return moved(
+          values[spelling],
+          top,
+          Place { depth: to.depth + depth, listed: [] },
+          values,
+          0,
+        )
+      }
+      :unlisted => panic("a hole only takes the variables that it lists")
     }
 
     return Unpacked.new(:variable(:bound(position.shifted(0, depth)), node))
@@ -146,7 +179,7 @@ fn moved<T: Syntax>(term: Unpacked<T>, from: Place, to: Place, depth: Size) -> U
 
   var parts = List<Unpacked<T>>()
   for inner in term.parts.value {
-    parts.push(moved(inner, from, to, term.head.depth_inside(depth)))
+    parts.push(moved(inner, from, to, values, term.head.depth_inside(depth)))
   }
 
   Unpacked { head: term.head, parts: Frozen.of(parts) }
