@@ -1,6 +1,8 @@
 import binders { Name, Syntax }
 
-import ./stating { rule, term }
+import ./model
+import ./rule_model
+import ./stating { made, rule, term }
 
 // Says what each hole took, in a rule whose right side doesn't matter.
 fn taken(holes: Str, left: Str, whole: Str) -> Text {
@@ -60,4 +62,12 @@ test "a hole that appears twice takes equal subterms, and keeps the first" {
   left = "f([x y: P] [y x: P])"
   expect taken("P[x,y]", left, "f([a b: g(a b)] [c d: g(d c)])") == "P = g(^0.0 ^0.1)"
   expect taken("P[x,y]", left, "f([a b: g(a b)] [c d: g(c d)])") == "no match"
+}
+
+test "matching agrees with the model" (seed: u32) {
+  model.for_many(seed, (edit rng) => {
+    stated = rule_model.random_rule(edit rng)
+    whole = rule_model.random_term(edit rng, [stated])
+    expect whole.match_rule(made(stated)) == rule_model.match_rule(stated, whole)
+  })
 }

@@ -19,7 +19,7 @@ pub fn map_variables(term: Term, change: fn(Variable, Scopes) -> Variable) -> Te
 }
 
 // The same, but the answer replaces the variable's whole node.
-fn map_leaves(term: Term, change: fn(Variable, Size, Scopes) -> Term) -> Term {
+pub fn map_leaves(term: Term, change: fn(Variable, Size, Scopes) -> Term) -> Term {
   var changed = copy term, scopes = Scopes()
   change_leaves(edit changed, edit scopes, change)
   changed

@@ -1,6 +1,8 @@
 import binders { Rewritten, Rule, Syntax }
 
-import ./stating { rule, term }
+import ./model
+import ./rule_model
+import ./stating { made, rule, term }
 import ./terms { Term }
 
 const ample = 1000
@@ -112,4 +114,14 @@ test "a variable on the right takes the hint that matched the first of its names
 
   delay = rule("A B[x]", "let(A [x: B])", "B", [("x", "fn([x: A])")])
   expect rewritten([delay], "let(a [v: v])") == finished("fn([v: a])", 1)
+}
+
+test "rewriting agrees with the model, down to each hint and line" (seed: u32) {
+  model.for_many(seed, (edit rng) => {
+    stated = List.filled_by(rng.between(1, 3), _ => rule_model.random_rule(edit rng))
+    whole = rule_model.random_term(edit rng, stated)
+    limit = rng.below(7)
+    expect whole.rewrite(stated.map(one => made(one)), limit)
+      == rule_model.rewrite(whole, stated, limit)
+  })
 }

@@ -5,6 +5,7 @@
 import binders { Hole, Rule }
 
 import ./model
+import ./rule_model { Stated }
 import ./terms { Term, parse }
 
 pub fn term(text: Str) -> Term { model.nameless(parse(text)) }
@@ -19,4 +20,8 @@ pub fn holes(text: Str) -> List<Hole> {
 pub fn rule(declared: Str, left: Str, right: Str, given: [(Text, Text)] = []) -> Rule<Term> {
   values = Map.of(given, ((spelling, value)) => (spelling, term(value)))
   Rule.new(term(left), term(right), holes(declared), values)
+}
+
+pub fn made(stated: Stated) -> Rule<Term> {
+  Rule.new(stated.left, stated.right, stated.holes, stated.given)
 }
