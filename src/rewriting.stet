@@ -31,14 +31,21 @@ type Rewriter<T: Syntax> {
 // Whether a part matches doesn't depend on what's around it. So after a step, nothing that comes
 // before the new part can match, and the search carries on from inside that.
 // allow(may-not-terminate): each call is on a part of the last, and the limit bounds the steps.
-fn Rewriter.rewrite(edit self, edit term: Unpacked<T>) {
+fn Rewriter.rewrite(edit self, edit term: Unpacked<T>, is_wrapped: Bool = false) {
   loop {
+    is_wrapper = term.head is :node(shell) and shell.wrapper is not none
     term.parts.edit_value(parts => {
       for edit inner in parts {
-        if not @is_stopped { @rewrite(edit inner) }
+        if not @is_stopped { @rewrite(edit inner, is_wrapper) }
       }
     })
 
+    // A variable and its wrappers are one part, so only the outermost of them tries the rules.
+    if is_wrapper and term.parts.value[0].head is :variable(variable, _) {
+      term = Unpacked.new(:variable(variable, term.pack()))
+    }
+
+    if is_wrapped and term.head is :variable(_, _) { return }
     if @is_stopped or term.head is :binder(_) or not @step(edit term) { return }
   }
 }

@@ -14,7 +14,16 @@ type Head<T: Syntax> =
   | binder(Pattern)
 
 // A node without its children and hints. `blank` has placeholders for them, as `same_node` expects.
-type Shell<T: Syntax> { blank: T, shape: List<Report> }
+type Shell<T: Syntax> {
+  blank: T,
+  shape: List<Report>,
+  // A wrapper, such as a pair of brackets, counts as the variable that's inside it. So its blank
+  // hands over nothing, and it takes this version, around some other node, to put its child back.
+  wrapper: T? = none,
+}
+
+// A copy of the node that's ready to be given its children.
+fn Shell.frame(self) -> T { @wrapper else @blank }
 
 fn Unpacked.new(take head: Head<T>, take parts: List<Unpacked<T>> = []) -> Unpacked<T> {
   Unpacked { head: Frozen.of(head), parts: Frozen.of(parts) }
@@ -28,14 +37,27 @@ fn unpack<T: Syntax>(take whole: T) -> Unpacked<T> {
     return Unpacked.new(:variable(variable, term))
   }
 
-  var unpacker = Unpacker<T> {}
+  var unpacker = Unpacker<T> { may_be_wrapper: look_at(edit term) is [:child(none)] }
   term.map_children(edit unpacker)
   if not unpacker.entered.is_empty() { panic(left_too_few) }
-  Unpacked.new(:node(Shell { blank: term, shape: take unpacker.shape }), take unpacker.parts)
+
+  var shell = Shell { blank: term, shape: take unpacker.shape }
+  if unpacker.may_be_wrapper { shell.finish_blank() }
+  Unpacked.new(:node(shell), take unpacker.parts)
+}
+
+// Puts the placeholder in a node that may be a wrapper, which shows whether it is.
+fn Shell.finish_blank(edit self) {
+  frame = copy @blank
+  var packer = Packer<T> { children: [placeholder<T>(0)] }
+  @blank.map_children(edit packer)
+  if @blank.as_variable() is not none { @wrapper = frame }
 }
 
 // Takes out a node's children and hints, and leaves the placeholders that equality does.
 type Unpacker<T: Syntax> {
+  // Then it leaves the child's own frame instead, which isn't a variable.
+  may_be_wrapper: Bool,
   shape: List<Report> = [],
   parts: List<Unpacked<T>> = [],
   // Each binder that has been entered and not yet left, with the parts that came before it.
@@ -44,7 +66,9 @@ type Unpacker<T: Syntax> {
 
 Unpacker<T: Syntax> is Visitor<T> {
   fn child(edit self, edit term: T) {
-    @parts.push(unpack(replace(edit term, placeholder<T>(@shape.size))))
+    child = unpack(replace(edit term, placeholder<T>(@shape.size)))
+    if @may_be_wrapper and child.head is :node(shell) { term = shell.frame() }
+    @parts.push(child)
     @shape.push(:child)
   }
 
@@ -95,7 +119,7 @@ fn Unpacked.pack(self) -> T {
   match @head.value {
     :variable(variable, node) => with_variable(node, variable)
     :node(shell) => {
-      var node = copy shell.blank, packer = Packer<T> {}
+      var node = shell.frame(), packer = Packer<T> {}
       packer.add(@parts.value)
       node.map_children(edit packer)
       node

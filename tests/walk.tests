@@ -1,4 +1,4 @@
-import binders { BindingError, Name, Pattern, Position, Syntax, Variable, Visitor }
+import binders { BindingError, Name, Pattern, Position, Rule, Syntax, Variable, Visitor }
 import runtime
 import sim
 import tasks
@@ -77,6 +77,9 @@ type Operation =
   | has_free
   | is_locally_closed
   | is_alpha_equal
+  | new_rule
+  | match_rule
+  | rewrite
 
 // Returns the term that the operation leaves.
 fn run(operation: Operation, term: Faulty) -> Faulty fails BindingError {
@@ -92,12 +95,19 @@ fn run(operation: Operation, term: Faulty) -> Faulty fails BindingError {
     :has_free => _ = term.has_free(other)
     :is_locally_closed => _ = term.is_locally_closed()
     :is_alpha_equal => _ = term.is_alpha_equal(term)
+    :new_rule => _ = Rule.new(variable("other"), term, []) catch _ {}
+    :match_rule => _ = term.match_rule(other_to_value())
+    :rewrite => return term.rewrite([other_to_value()], 1).term
   }
 
   term
 }
 
 fn variable(spelling: Str) -> Faulty { :variable(:free(Name(spelling))) }
+
+fn other_to_value() -> Rule<Faulty> {
+  Rule.new(variable("other"), variable("value"), []) catch _ { panic("the rule is a good one") }
+}
 
 fn why_it_stops(operation: Operation, term: Faulty) -> Text {
   _ = tasks.isolated(() => run(operation, term)) catch _ {
@@ -125,7 +135,7 @@ test "every operation stops at a variable that reports a child or a binder" {
   expect why_it_stops(each(Operation.all), term).contains("a child or a binder for a variable")
 }
 
-test "renaming stops at a pattern that's handed over twice, whether or not it clashes" {
+test "renaming and rewriting stop at a pattern that's handed over twice, whether or not it clashes" {
   sim.allow_panics(1)
   f = variable("f")
   pattern = Pattern { hints: ["f"] }
@@ -136,13 +146,14 @@ test "renaming stops at a pattern that's handed over twice, whether or not it cl
   value = variable(each("f", "h"))
   substituted = term.substitute(Name("g"), value)
   expect substituted == :letrec(pattern, :apply(own, value), own)
-  expect why_it_stops(:readable, substituted).contains("handed over a pattern twice")
+  expect why_it_stops(each(:readable, :rewrite), substituted)
+    .contains("handed over a pattern twice")
 }
 
-test "renaming stops if a pattern's new spellings would be dropped" {
+test "renaming and rewriting stop if a pattern's new spellings would be dropped" {
   sim.allow_panics(1)
   term = Faulty.hands_over_a_copy(Pattern { hints: ["x"] }, variable("x"))
-  expect why_it_stops(:readable, term).contains("dropped a change to it")
+  expect why_it_stops(each(:readable, :rewrite), term).contains("dropped a change to it")
 }
 
 test "closing keeps a variable's type" {
