@@ -50,11 +50,10 @@ fn Template.has_outline_of(self, term: Unpacked<T>) -> Bool {
 fn Match.fill_holes(edit self, template: Template<T>, term: Unpacked<T>) -> Bool {
   match template {
     :hole(hole, place) => {
-      if @holes.get(hole) is some(first) {
-        return are_lined_up(first.term, first.place.value, term, place.value, 0)
-      }
+      taken = Taken { term, place }
+      if @holes.get(hole) is some(first) { return first.is_lined_up_with(taken) }
 
-      @holes[hole] = Taken { term, place }
+      @holes[hole] = taken
       place.depth == 0 or uses_only_listed(term, place.value, 0)
     }
     :fixed(head, parts) => {
@@ -107,24 +106,21 @@ fn uses_only_listed<T: Syntax>(term: Unpacked<T>, place: Place, depth: Size) -> 
 }
 
 // Whether two subterms, each at its own place, are equal once their listed variables are lined up.
-fn are_lined_up<T: Syntax>(
-  first: Unpacked<T>,
-  first_place: Place,
-  term: Unpacked<T>,
-  place: Place,
-  depth: Size,
-) -> Bool {
-  if first.head is :variable(a, _) and term.head is :variable(b, _) {
-    if first_place.role(a, depth) != place.role(b, depth) { return false }
-  }
+// allow(may-not-terminate): each pair of parts is pending once.
+fn Taken.is_lined_up_with(self, other: Taken<T>) -> Bool {
+  var pending: List<(Unpacked<T>, Unpacked<T>, Size)> = [(@term, other.term, 0)]
+  while pending.pop() is some((mine, its, depth)) {
+    if mine.head is :variable(a, _) and its.head is :variable(b, _) {
+      if @place.role(a, depth) != other.place.role(b, depth) { return false }
+    }
 
-  if first.parts.value.size != term.parts.value.size or not first.head.is_like(term.head.value) {
-    return false
-  }
+    if mine.parts.value.size != its.parts.value.size or not mine.head.is_like(its.head.value) {
+      return false
+    }
 
-  inside = first.head.depth_inside(depth)
-  for at, inner in first.parts.value {
-    if not are_lined_up(inner, first_place, term.parts.value[at], place, inside) { return false }
+    for at, inner in mine.parts.value {
+      pending.push((inner, its.parts.value[at], mine.head.depth_inside(depth)))
+    }
   }
 
   true
@@ -138,49 +134,54 @@ fn Place.as_body(self) -> Place {
   }
 }
 
-// The place of a term that's under none of the rule's binders.
-const top = Place { depth: 0, listed: [] }
-
-// Returns the subterm as it's written at another place of the same hole. `values` has a term, as
-// it's written at the top, for each spelling that's given there.
+// Returns the subterm as it's written at another place of the same hole. `values` has a term for
+// each spelling that's given there, as it's written under none of the rule's binders.
+// allow(may-not-terminate): each part is visited once, and a value lists nothing.
 fn Taken.moved_to(self, to: Place, values: Map<Text, Unpacked<T>>) -> Unpacked<T> {
-  moved(@term, @place.value, to, values, 0)
+  if @place.value == to { return @term }
+
+  var around = List<Visit<T>>(), visit = Visit { term: @term }
+  loop {
+    if visit.next() is some(inner) {
+      around.push(replace(edit visit, inner))
+      continue
+    }
+
+    term = if visit.term.head is :variable(_, _) {
+      moved_variable(visit.term, visit.depth, @place.value, to, values)
+    } else {
+      visit.rebuilt()
+    }
+
+    visit = around.pop() else return term
+    visit.done.push(term)
+  }
 }
 
-// allow(may-not-terminate): each call is on a part of the last, or on a value, which lists nothing.
-fn moved<T: Syntax>(
+fn moved_variable<T: Syntax>(
   term: Unpacked<T>,
+  depth: Size,
   from: Place,
   to: Place,
   values: Map<Text, Unpacked<T>>,
-  depth: Size,
 ) -> Unpacked<T> {
-  if depth == 0 and from == to { return term }
-
-  if term.head is :variable(variable, node) {
-    position = match from.role(variable, depth) {
-      :own(_) => return term
-      :outside(position) => position.shifted(0, to.depth)
-      :listed(at) => match to.listed[at] {
-        :variable(position) => position
-        :given(spelling) => return moved(
-          values[spelling],
-          top,
-          Place { depth: to.depth + depth, listed: [] },
-          values,
-          0,
-        )
-      }
-      :unlisted => panic("a hole only takes the variables that it lists")
+  :variable(variable, node) = term.head else panic("expected a variable")
+  position = match from.role(variable, depth) {
+    :own(_) => return term
+    :outside(position) => position.shifted(0, to.depth)
+    :listed(at) => match to.listed[at] {
+      :variable(position) => position
+      :given(spelling) => return placed_under(values[spelling], to.depth + depth)
     }
-
-    return Unpacked.new(:variable(:bound(position.shifted(0, depth)), node))
+    :unlisted => panic("a hole only takes the variables that it lists")
   }
 
-  var parts = List<Unpacked<T>>()
-  for inner in term.parts.value {
-    parts.push(moved(inner, from, to, values, term.head.depth_inside(depth)))
-  }
+  // Renumbering variables can't make a rule match, so what was settled stays so.
+  Unpacked { ..term, head: Frozen.of(:variable(:bound(position.shifted(0, depth)), node)) }
+}
 
-  Unpacked { head: term.head, parts: Frozen.of(parts) }
+// Moves a value under this many binders. What's around it there has to be searched again.
+fn placed_under<T: Syntax>(value: Unpacked<T>, depth: Size) -> Unpacked<T> {
+  taken = Taken { term: value, place: Frozen.of(Place { depth: 0, listed: [] }) }
+  Unpacked { ..taken.moved_to(Place { depth, listed: [] }, Map()), is_settled: false }
 }

@@ -15,9 +15,9 @@ pub data Rewritten<T> {
 pub fn Syntax.rewrite(take self, rules: [Rule<Self>], limit: Int) -> Rewritten<Self> {
   require limit >= 0
 
-  var term = unpack(self), rewriter = Rewriter { rules, limit }
-  rewriter.rewrite(edit term)
-  Rewritten { term: term.pack(), steps: rewriter.steps, is_finished: not rewriter.is_stopped }
+  var rewriter = Rewriter { rules, limit }
+  term = rewriter.rewrite(unpack(self)).pack()
+  Rewritten { term, steps: rewriter.steps, is_finished: not rewriter.is_stopped }
 }
 
 type Rewriter<T: Syntax> {
@@ -30,41 +30,65 @@ type Rewriter<T: Syntax> {
 
 // Whether a part matches doesn't depend on what's around it. So after a step, nothing that comes
 // before the new part can match, and the search carries on from inside that.
-// allow(may-not-terminate): each call is on a part of the last, and the limit bounds the steps.
-fn Rewriter.rewrite(edit self, edit term: Unpacked<T>, is_wrapped: Bool = false) {
+// allow(may-not-terminate): each part is visited once, and the limit bounds the new ones.
+fn Rewriter.rewrite(edit self, take whole: Unpacked<T>) -> Unpacked<T> {
+  var around = List<Visit<T>>(), visit = Visit { term: whole }
   loop {
-    is_wrapper = term.head is :node(shell) and shell.wrapper is not none
-    term.parts.edit_value(parts => {
-      for edit inner in parts {
-        if not @is_stopped { @rewrite(edit inner, is_wrapper) }
+    if visit.next() is some(inner) {
+      if inner.term.is_settled or @is_stopped {
+        visit.done.push(inner.term)
+      } else {
+        around.push(replace(edit visit, inner))
       }
-    })
 
-    // A variable and its wrappers are one part, so only the outermost of them tries the rules.
-    if is_wrapper and term.parts.value[0].head is :variable(variable, _) {
-      term = Unpacked.new(:variable(variable, term.pack()))
+      continue
     }
 
-    if is_wrapped and term.head is :variable(_, _) { return }
-    if @is_stopped or term.head is :binder(_) or not @step(edit term) { return }
+    depth = visit.depth
+    var term = visit.rebuilt().unwrapped()
+
+    // A variable and its wrappers are one part, so only the outermost of them tries the rules.
+    is_hidden =
+      term.head is :variable(_, _) and around.last() is some(parent) and parent.term.is_wrapper()
+    if not @is_stopped and not is_hidden { @step(edit term) }
+    if term.is_settled or @is_stopped or is_hidden {
+      visit = around.pop() else return term
+      visit.done.push(term)
+    } else {
+      visit = Visit { term, depth }
+    }
   }
 }
 
-// Replaces the whole term by the earliest rule that matches it, and says whether it did.
-fn Rewriter.step(edit self, edit term: Unpacked<T>) -> Bool {
-  for rule in @rules {
-    found = rule.left.match_part(term) else continue
-    if @steps == @limit {
-      @is_stopped = true
-      return false
-    }
+fn Unpacked.is_wrapper(self) -> Bool { @head is :node(shell) and shell.wrapper is not none }
 
-    term = rule.replacement(found)
-    @steps += 1
-    return true
+// A wrapper becomes a variable when its child does.
+fn Unpacked.unwrapped(take self) -> Unpacked<T> {
+  if @is_wrapper() and @parts.value is [inner] and inner.head is :variable(variable, _) {
+    return Unpacked.new(:variable(variable, @pack()))
   }
 
-  false
+  self
+}
+
+// Takes a term whose parts are settled. It replaces it by the earliest rule that matches, or else
+// marks it as settled too.
+fn Rewriter.step(edit self, edit term: Unpacked<T>) {
+  if term.head is not :binder(_) {
+    for rule in @rules {
+      found = rule.left.match_part(term) else continue
+      if @steps == @limit {
+        @is_stopped = true
+      } else {
+        term = rule.replacement(found)
+        @steps += 1
+      }
+
+      return
+    }
+  }
+
+  term.is_settled = true
 }
 
 fn Rule.replacement(self, found: Match<T>) -> Unpacked<T> {

@@ -1,10 +1,18 @@
 // A term that has been taken apart, for rules to work on. `map_children` only walks one tree at a
 // time, and has to own it, so a rule would otherwise copy each part that it's tried on.
+//
+// Most of the code that goes through one is a loop. Recursing would keep several of the user's
+// nodes on the stack for each level, and run out of it long before a walk does.
 
 part of binders
 
 // Copying one costs nothing, since what it holds is shared.
-type Unpacked<T: Syntax> { head: Frozen<Head<T>>, parts: Frozen<List<Unpacked<T>>> }
+type Unpacked<T: Syntax> {
+  head: Frozen<Head<T>>,
+  parts: Frozen<List<Unpacked<T>>>,
+  // Whether the rules are known to match nowhere in it, so that it needn't be searched again.
+  is_settled: Bool = false,
+}
 
 type Head<T: Syntax> =
   // The T is the variable's node, for whatever else that holds. It may still have an old variable.
@@ -31,59 +39,81 @@ fn Unpacked.new(take head: Head<T>, take parts: List<Unpacked<T>> = []) -> Unpac
 
 // allow(may-not-terminate): `map_children` only hands over parts of a node, and trees are finite.
 fn unpack<T: Syntax>(take whole: T) -> Unpacked<T> {
-  var term = whole
-  if term.as_variable() is some(variable) {
-    check_is_leaf(edit term)
-    return Unpacked.new(:variable(variable, term))
+  var dismantler = Dismantler<T> { pending: [whole] }, filler: Frozen<Head<T>>? = none
+  var nodes = List<(Frozen<Head<T>>, List<Sight>)>()
+  while edit dismantler.pending.last() is some(next) {
+    variable = next.as_variable()
+    sights = if variable is none { look_at(edit next) } else { [] }
+    frame = if sights is [:child(none)] { frame_of(edit next, filler) } else { none }
+    blank = dismantler.next_node() else panic("a node was pending")
+    if variable is some(found) {
+      nodes.push((Frozen.of(:variable(found, blank)), sights))
+      continue
+    }
+
+    is_wrapper = blank.as_variable() is not none
+    head = Frozen.of(Head.node(Shell {
+      blank,
+      shape: dismantler.shape,
+      wrapper: if is_wrapper { frame } else { none },
+    }))
+
+    if not is_wrapper { filler = head }
+    nodes.push((head, sights))
   }
 
-  var unpacker = Unpacker<T> { may_be_wrapper: look_at(edit term) is [:child(none)] }
-  term.map_children(edit unpacker)
-  if not unpacker.entered.is_empty() { panic(left_too_few) }
+  // The last child was taken apart first, so this meets a node's children in order, and then it.
+  var done = List<Unpacked<T>>()
+  while nodes.pop() is some((head, sights)) {
+    children = done.split_off(done.size - sights.count(sight => sight is :child(_)))
+    done.push(Unpacked { head, parts: Frozen.of(arranged(children, sights)) })
+  }
 
-  var shell = Shell { blank: term, shape: take unpacker.shape }
-  if unpacker.may_be_wrapper { shell.finish_blank() }
-  Unpacked.new(:node(shell), take unpacker.parts)
+  done[0]
 }
 
-// Puts the placeholder in a node that may be a wrapper, which shows whether it is.
-fn Shell.finish_blank(edit self) {
-  frame = copy @blank
-  var packer = Packer<T> { children: [placeholder<T>(0)] }
-  @blank.map_children(edit packer)
-  if @blank.as_variable() is not none { @wrapper = frame }
+// Puts a node's children under its binders.
+fn arranged<T: Syntax>(children: [Unpacked<T>], take sights: List<Sight>) -> List<Unpacked<T>> {
+  var parts = List<Unpacked<T>>(), count = 0
+
+  // Each binder that has been entered and not yet left, and how many parts came before it.
+  var entered = List<(Pattern, Size)>()
+  for sight in take sights {
+    match take sight {
+      :child(_) => {
+        parts.push(children[count])
+        count += 1
+      }
+      :enter(pattern) => entered.push((pattern, parts.size))
+      :leave => {
+        (pattern, start) = entered.pop() else panic(left_too_many)
+        in_scope = parts.split_off(start)
+        parts.push(Unpacked.new(:binder(pattern), in_scope))
+      }
+    }
+  }
+
+  if not entered.is_empty() { panic(left_too_few) }
+  parts
 }
 
-// Takes out a node's children and hints, and leaves the placeholders that equality does.
-type Unpacker<T: Syntax> {
-  // Then it leaves the child's own frame instead, which isn't a variable.
-  may_be_wrapper: Bool,
-  shape: List<Report> = [],
-  parts: List<Unpacked<T>> = [],
-  // Each binder that has been entered and not yet left, with the parts that came before it.
-  entered: List<(Pattern, List<Unpacked<T>>)> = [],
+// Copies a node that may be a wrapper, with some other node in place of its only child. That's the
+// latest blank, which is cheap to copy, or at the root the child itself.
+fn frame_of<T: Syntax>(edit node: T, filler: Frozen<Head<T>>?) -> T {
+  some(:node(shell)) = filler else return node
+  var swapper = Swapper { other: shell.blank }
+  node.map_children(edit swapper)
+  frame = copy node
+  node.map_children(edit swapper)
+  frame
 }
 
-Unpacker<T: Syntax> is Visitor<T> {
-  fn child(edit self, edit term: T) {
-    child = unpack(replace(edit term, placeholder<T>(@shape.size)))
-    if @may_be_wrapper and child.head is :node(shell) { term = shell.frame() }
-    @parts.push(child)
-    @shape.push(:child)
-  }
+type Swapper<T> { other: T }
 
-  fn enter(edit self, edit pattern: Pattern) {
-    @entered.push((pattern, replace(edit @parts, [])))
-    for edit hint in pattern.hints { hint = placeholder_hint(@shape.size) }
-    @shape.push(:enter(pattern.hints.size))
-  }
-
-  fn leave(edit self) {
-    (pattern, earlier) = @entered.pop() else panic(left_too_many)
-    in_scope = replace(edit @parts, earlier)
-    @parts.push(Unpacked.new(:binder(pattern), in_scope))
-    @shape.push(:leave)
-  }
+Swapper<T: Syntax> is Visitor<T> {
+  fn child(edit self, edit term: T) { swap(edit term, edit @other) }
+  fn enter(edit self, edit _pattern: Pattern) {}
+  fn leave(edit self) {}
 }
 
 // Whether two heads are the same, apart from hints and from which variable each one is.
@@ -113,47 +143,60 @@ fn with_variable<T: Syntax>(node: T, take variable: Variable) -> T {
   changed
 }
 
+// A part that a loop is rebuilding from the leaves up, and what has become of its parts so far.
+// `depth` counts the binders around it.
+type Visit<T: Syntax> { term: Unpacked<T>, depth: Size = 0, done: List<Unpacked<T>> = [] }
+
+// Starts on the first of its parts that isn't done.
+fn Visit.next(self) -> Visit<T>? {
+  term = try @term.parts.value.get(@done.size)
+  Visit { term, depth: @term.head.depth_inside(@depth) }
+}
+
+fn Visit.rebuilt(take self) -> Unpacked<T> {
+  is_settled = @term.is_settled and @done.all(inner => inner.is_settled)
+  Unpacked { head: @term.head, parts: Frozen.of(take @done), is_settled }
+}
+
 // Puts the term back together.
-// allow(may-not-terminate): each call is on a part of the last.
+// allow(may-not-terminate): each part is pending once.
 fn Unpacked.pack(self) -> T {
-  match @head.value {
-    :variable(variable, node) => with_variable(node, variable)
-    :node(shell) => {
-      var node = shell.frame(), packer = Packer<T> {}
-      packer.add(@parts.value)
-      node.map_children(edit packer)
-      node
-    }
-    :binder(_) => panic("a binder is only packed with its node")
+  var heads = List<Frozen<Head<T>>>(), pending: List<Unpacked<T>> = [self]
+  while pending.pop() is some(next) {
+    heads.push(next.head)
+    for _, inner in reverse next.parts.value { pending.push(inner) }
   }
+
+  var packer = Packer<T> {}
+  while heads.pop() is some(head) {
+    match head.value {
+      :variable(variable, node) => packer.children.push(with_variable(node, variable))
+      :binder(pattern) => packer.patterns.push(pattern)
+      :node(shell) => {
+        var node = shell.frame()
+        packer.reports = 0
+        node.map_children(edit packer)
+        packer.children.push(node)
+      }
+    }
+  }
+
+  packer.children.remove(0)
 }
 
 // Puts a node's children and hints back. The next of each is the last in its list.
 type Packer<T: Syntax> { children: List<T> = [], patterns: List<Pattern> = [], reports: Size = 0 }
 
-fn Packer.add(edit self, parts: [Unpacked<T>]) {
-  for _, item in reverse parts {
-    if item.head is :binder(pattern) {
-      @add(item.parts.value)
-      @patterns.push(pattern)
-    } else {
-      @children.push(item.pack())
-    }
-  }
-}
-
-const hands_over_more = "map_children handed over more than it did before"
-
 Packer<T: Syntax> is Visitor<T> {
   fn child(edit self, edit term: T) {
-    term = @children.pop() else panic(hands_over_more)
+    term = @children.pop() else panic("{Mistake.unsteady}")
     @reports += 1
   }
 
   fn enter(edit self, edit pattern: Pattern) {
     // A pattern that's handed over twice would be left with placeholders for its hints.
     if pattern.hints.any(hint => hint != placeholder_hint(@reports)) { panic(pattern_not_kept) }
-    pattern = @patterns.pop() else panic(hands_over_more)
+    pattern = @patterns.pop() else panic("{Mistake.unsteady}")
     @reports += 1
   }
 
