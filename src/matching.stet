@@ -5,7 +5,11 @@ part of binders
 // Matches the rule against this whole term, and returns what each hole took. For a hole that lists
 // spellings, that's the body of one binder of those variables, in the listed order. Positions that
 // point out of the term still do, from wherever the term itself is.
-pub fn Syntax.match_rule(self, rule: Rule<Self>) -> Map<Name, Self>? {
+//
+// It leaves the term as it was. Only a term that can be edited can be looked into without a copy.
+pub fn Syntax.match_rule(edit self, rule: Rule<Self>) -> Map<Name, Self>? {
+  if rule.left.fails_at_top(edit self) { return none }
+
   found = try rule.left.match_part(unpack(self))
   var by_hole = Map<Name, Self>()
   for hole, taken in found.holes {
@@ -13,6 +17,19 @@ pub fn Syntax.match_rule(self, rule: Rule<Self>) -> Map<Name, Self>? {
   }
 
   by_hole
+}
+
+// Whether the term's top node rules out a match. This reads nothing below that node.
+fn Template.fails_at_top(self, edit term: T) -> Bool {
+  :fixed(head, _) = self else return false
+  is_variable = term.as_variable() is not none
+  :node(shell) = head else return not is_variable
+  if is_variable { return true }
+
+  // A wrapper would turn into a variable if it were given a placeholder.
+  count = look_at(edit term).count(sight => sight is :child(_))
+  others = List.filled_by(count, at => if count == 1 { shell.frame() } else { placeholder<T>(at) })
+  not head.is_like(unpack(with_children(edit term, others)).head.value)
 }
 
 // What a hole took, as it is in the matched part, and the place where it did.

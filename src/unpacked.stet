@@ -101,17 +101,28 @@ fn arranged<T: Syntax>(children: [Unpacked<T>], take sights: List<Sight>) -> Lis
 // latest blank, which is cheap to copy, or at the root the child itself.
 fn frame_of<T: Syntax>(edit node: T, filler: Frozen<Head<T>>?) -> T {
   some(:node(shell)) = filler else return node
-  var swapper = Swapper { other: shell.blank }
-  node.map_children(edit swapper)
-  frame = copy node
-  node.map_children(edit swapper)
-  frame
+  with_children(edit node, [shell.blank])
 }
 
-type Swapper<T> { other: T }
+// Copies a node with others in place of its children, which aren't read, and are then put back.
+fn with_children<T: Syntax>(edit node: T, take others: List<T>) -> T {
+  var swapper = Swapper { others }
+  node.map_children(edit swapper)
+  changed = copy node
+  swapper.count = 0
+  node.map_children(edit swapper)
+  changed
+}
+
+type Swapper<T> { others: List<T>, count: Size = 0 }
 
 Swapper<T: Syntax> is Visitor<T> {
-  fn child(edit self, edit term: T) { swap(edit term, edit @other) }
+  fn child(edit self, edit term: T) {
+    edit other = @others.get(@count) else panic("{Mistake.unsteady}")
+    swap(edit term, edit other)
+    @count += 1
+  }
+
   fn enter(edit self, edit _pattern: Pattern) {}
   fn leave(edit self) {}
 }

@@ -60,6 +60,21 @@ fn check(title: Str, term: Expr, rules: [Rule<Expr>], steps: Size, expected: Exp
   }
 }
 
+// A search tries many lemmas on one goal, and most fail at its top node.
+fn check_failing_at_top(take large: Expr, rules: [Rule<Expr>]) {
+  var goal = large
+  start = Clock.monotonic()
+  for _ in 0..10_000 {
+    for rule in rules {
+      if goal.match_rule(rule) is not none { panic("a wrong answer") }
+    }
+
+    if Clock.monotonic() - start > 30s { panic("a rule that fails at the top is too slow") }
+  }
+
+  Console.print("10,000 tries of each rule, at the top: {(Clock.monotonic() - start).ms()} ms")
+}
+
 fn main() {
   rules = [push_not(), merge_filters(), add_zero()]
   y = name("y")
@@ -128,6 +143,11 @@ fn main() {
     repeated(2000, call("not", [position(1999)]), (take body) => call("some", [
       function("x", body),
     ])),
+  )
+
+  check_failing_at_top(
+    function("x", balanced(0, 500_000, _ => y)),
+    rules + [Rule.new(y, name("z"), [])],
   )
 
   // A million steps at one place mustn't use any stack.

@@ -64,10 +64,12 @@ test "a hole that appears twice takes equal subterms, and keeps the first" {
   expect taken("P[x,y]", left, "f([a b: g(a b)] [c d: g(c d)])") == "no match"
 }
 
-test "matching agrees with the model" (seed: u32) {
+test "matching agrees with the model, and leaves the term as it was" (seed: u32) {
   model.for_many(seed, (edit rng) => {
     stated = rule_model.random_rule(edit rng)
     whole = rule_model.random_term(edit rng, [stated])
-    expect whole.match_rule(made(stated)) == rule_model.match_rule(stated, whole)
+    var tried = copy whole
+    expect tried.match_rule(made(stated)) == rule_model.match_rule(stated, whole)
+    expect tried == whole
   })
 }

@@ -1,4 +1,4 @@
-import binders { BindingError, Name, Pattern, Position, Rule, Syntax, Variable, Visitor }
+import binders { BindingError, Hole, Name, Pattern, Position, Rule, Syntax, Variable, Visitor }
 import runtime
 import sim
 import tasks
@@ -96,7 +96,7 @@ fn run(operation: Operation, term: Faulty) -> Faulty fails BindingError {
     :is_locally_closed => _ = term.is_locally_closed()
     :is_alpha_equal => _ = term.is_alpha_equal(term)
     :new_rule => _ = Rule.new(variable("other"), term, []) catch _ {}
-    :match_rule => _ = term.match_rule(other_to_value())
+    :match_rule => _ = (copy term).match_rule(any_to_value())
     :rewrite => return term.rewrite([other_to_value()], 1).term
   }
 
@@ -107,6 +107,11 @@ fn variable(spelling: Str) -> Faulty { :variable(:free(Name(spelling))) }
 
 fn other_to_value() -> Rule<Faulty> {
   Rule.new(variable("other"), variable("value"), []) catch _ { panic("the rule is a good one") }
+}
+
+// It matches at the top, so the rest of the term is read.
+fn any_to_value() -> Rule<Faulty> {
+  Rule.new(variable("A"), variable("value"), [Hole("A")]) catch _ { panic("it's a good rule") }
 }
 
 fn why_it_stops(operation: Operation, term: Faulty) -> Text {

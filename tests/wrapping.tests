@@ -55,7 +55,7 @@ fn add_zero() -> Rule<Wrapping> { Rule.new(Wrapping.add(a, zero), a, [Hole("A")]
 test "any term comes back whole, if no rule matches or a hole takes it" (term: Wrapping) {
   expect term.check_tree() succeeds
   expect term.rewrite([], 0).term == term
-  expect term.match_rule(Rule.new(a, a, [Hole("A")]))?.get(Name("A")) == term
+  expect (copy term).match_rule(Rule.new(a, a, [Hole("A")]))?.get(Name("A")) == term
 }
 
 test "a rule with no holes matches what's equal to its left side" (left: Wrapping, term: Wrapping) {
@@ -64,8 +64,10 @@ test "a rule with no holes matches what's equal to its left side" (left: Wrappin
     return
   }
 
-  expect left.match_rule(rule) is not none
-  expect (term.match_rule(rule) is not none) == term.is_alpha_equal(left)
+  var same = copy left, other = copy term
+  expect same.match_rule(rule) is not none
+  expect (other.match_rule(rule) is not none) == term.is_alpha_equal(left)
+  expect same == left and other == term
 }
 
 test "rules see inside brackets, and may have their own" {
