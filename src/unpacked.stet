@@ -64,7 +64,13 @@ fn unpack<T: Syntax>(take whole: T) -> Unpacked<T> {
 
   // The last child was taken apart first, so this meets a node's children in order, and then it.
   var done = List<Unpacked<T>>()
+  no_parts = Frozen.of(List<Unpacked<T>>())
   while nodes.pop() is some((head, sights)) {
+    if sights.is_empty() {
+      done.push(Unpacked { head, parts: no_parts })
+      continue
+    }
+
     children = done.split_off(done.size - sights.count(sight => sight is :child(_)))
     done.push(Unpacked { head, parts: Frozen.of(arranged(children, sights)) })
   }
@@ -73,17 +79,18 @@ fn unpack<T: Syntax>(take whole: T) -> Unpacked<T> {
 }
 
 // Puts a node's children under its binders.
-fn arranged<T: Syntax>(children: [Unpacked<T>], take sights: List<Sight>) -> List<Unpacked<T>> {
-  var parts = List<Unpacked<T>>(), count = 0
+fn arranged<T: Syntax>(
+  take children: List<Unpacked<T>>,
+  take sights: List<Sight>,
+) -> List<Unpacked<T>> {
+  var parts = List<Unpacked<T>>(), rest = children
+  rest.reverse()
 
   // Each binder that has been entered and not yet left, and how many parts came before it.
   var entered = List<(Pattern, Size)>()
   for sight in take sights {
     match take sight {
-      :child(_) => {
-        parts.push(children[count])
-        count += 1
-      }
+      :child(_) => parts.push(rest.pop() else panic("each sight of a child has its child"))
       :enter(pattern) => entered.push((pattern, parts.size))
       :leave => {
         (pattern, start) = entered.pop() else panic(left_too_many)
@@ -165,6 +172,8 @@ fn Visit.next(self) -> Visit<T>? {
 }
 
 fn Visit.rebuilt(take self) -> Unpacked<T> {
+  if @done.is_empty() { return take @term }
+
   is_settled = @term.is_settled and @done.all(inner => inner.is_settled)
   Unpacked { head: @term.head, parts: Frozen.of(take @done), is_settled }
 }
