@@ -1,4 +1,6 @@
-import binders { BindingError, Name, Pattern, Position, Supply, Syntax, Variable, Visitor }
+import binders {
+  BindingError, Hole, Name, Pattern, Position, Rule, Supply, Syntax, Variable, Visitor,
+}
 
 import ./model
 import ./terms { names, parse }
@@ -117,4 +119,17 @@ test "equality ignores what the tree's own comparison does, and leaves shared ch
   on_line_2 = Frozen.of(Located.variable(:free(Name("x")), 2))
   term = Located.pair(on_line_1, on_line_2)
   expect term.is_alpha_equal(:pair(on_line_2, on_line_1)) and term.has_free(Name("x"))
+}
+
+test "rules work on shared children, and leave the original whole" {
+  a = Frozen.of(Located.variable(:free(Name("A")), 1))
+  rule = Rule.new(Located.pair(a, a), a.value, [Hole("A")])
+
+  on_line_2 = Frozen.of(Located.variable(:free(Name("x")), 2))
+  on_line_3 = Frozen.of(Located.variable(:free(Name("x")), 3))
+  both = Frozen.of(Located.pair(on_line_2, on_line_3))
+  var term = Located.pair(both, both)
+  expect term.match_rule(rule)?.get(Name("A")) == both.value
+  expect term.rewrite([rule], 9).term == on_line_2.value
+  expect term == :pair(both, both) and both.value == :pair(on_line_2, on_line_3)
 }

@@ -1,9 +1,9 @@
-// Equality on a tree that keeps children and patterns in Maps. A Map's `==` ignores the order of
-// its entries, though a loop over it doesn't.
+// Equality and rules on a tree that keeps children and patterns in Maps. A Map's `==` ignores the
+// order of its entries, though a loop over it doesn't.
 
 import random { Rng }
 
-import binders { Name, Pattern, Position, Syntax, Variable, Visitor }
+import binders { Hole, Name, Pattern, Position, Rule, Syntax, Variable, Visitor }
 
 import ./model
 
@@ -117,4 +117,33 @@ test "terms are equal exactly when each child and pattern has the same key" (see
     b = random_keyed(edit same_shape, edit rng, 3)
     expect a.is_alpha_equal(b) == (outline(a) == outline(b))
   })
+}
+
+test "a rule matches exactly when each child and pattern has the same key" (seed: u32) {
+  model.for_many(seed, (edit rng) => {
+    shape_seed = rng.next()
+    var shape = random.new(shape_seed), same_shape = random.new(shape_seed)
+    left = with_binders(random_keyed(edit shape, edit rng, 3))
+    term = with_binders(random_keyed(edit same_shape, edit rng, 3))
+    rule = Rule.new(left, left, []) catch :not_locally_closed(_, _) {
+      expect not left.is_locally_closed()
+      return
+    }
+
+    var tried = copy term
+    expect (tried.match_rule(rule) is not none) == (outline(left) == outline(term))
+    expect "{tried}" == "{term}" and "{term.rewrite([], 0).term}" == "{term}"
+  })
+}
+
+// Binds the positions that would point out of a random term.
+fn with_binders(take body: Keyed) -> Keyed {
+  :select(Map.of(["a", "b", "c"].list(), key => (key, Pattern { hints: ["p", "q"] })), body)
+}
+
+test "a hole takes the field that has its key, if fields are handed over sorted" {
+  left = Keyed.sorted(Map.of_pairs([("width", variable("W")), ("height", variable("H"))]))
+  rule = Rule.new(left, variable("W"), [Hole("W"), Hole("H")])
+  term = Keyed.sorted(Map.of_pairs([("height", variable("y")), ("width", variable("x"))]))
+  expect term.rewrite([rule], 9).term == variable("x")
 }

@@ -1,4 +1,4 @@
-import binders { Rewritten, Rule, Syntax }
+import binders { Name, Rewritten, Rule, Syntax }
 
 import ./model
 import ./rule_model
@@ -123,5 +123,32 @@ test "rewriting agrees with the model, down to each hint and line" (seed: u32) {
     limit = rng.below(7)
     expect whole.rewrite(stated.map(one => made(one)), limit)
       == rule_model.rewrite(whole, stated, limit)
+  })
+}
+
+// These two don't use the model's rewriting, so they don't share its reading of the rules.
+test "a variable that's bound outside is treated just as a name in its place is" (seed: u32) {
+  model.for_many(seed, (edit rng) => {
+    stated = List.filled_by(rng.between(1, 3), _ => rule_model.random_rule(edit rng))
+    rules = stated.map(one => made(one))
+    body = rule_model.random_term(edit rng, stated)
+
+    // Nothing can capture a name, and no rule has these.
+    names = [Name("first"), Name("second")]
+    opened = body.open(names).rewrite(rules, 6)
+    expect body.rewrite(rules, 6) == Rewritten { ..opened, term: opened.term.close(names) }
+  })
+}
+
+test "no variable escapes its binder, and no hole's name gets into the term" (seed: u32) {
+  model.for_many(seed, (edit rng) => {
+    stated = rule_model.random_rule(edit rng)
+    loose = rule_model.random_term(edit rng, [stated]).substitute(Name("A"), term("a"))
+    whole = loose.instantiate([term("a"), term("b")]).instantiate([term("c"), term("d")])
+    expect whole.is_locally_closed()
+
+    outcome = whole.rewrite([made(stated)], 6).term
+    expect outcome.is_locally_closed()
+    expect not stated.holes.any(hole => outcome.has_free(hole.name))
   })
 }
