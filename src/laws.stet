@@ -79,6 +79,27 @@ fn sample_check_tree(term: Sample) fails Mistake {
   term.check_tree()
 }
 
+fn sample_rule(left: Sample, right: Sample, holes: [Hole], given: Map<Text, Sample>) -> Rule<Sample>
+    fails RuleError {
+  claim if succeeds {
+    are_declared_once(holes) and every hole in holes { left.meaning().refers_to(:free(hole.name)) }
+  }
+
+  Rule.new(left, right, holes, given)
+}
+
+fn sample_match_rule(edit term: Sample, rule: Rule<Sample>) -> Map<Name, Sample>? {
+  claim term == old term
+
+  term.match_rule(rule)
+}
+
+fn sample_rewrite(term: Sample, rules: [Rule<Sample>], limit: Size) -> Rewritten<Sample> {
+  claim result.steps <= limit and (result.is_finished or result.steps == limit)
+
+  term.rewrite(rules, limit)
+}
+
 // Substituting loses no variable to a binder, and makes none up.
 fn substitute_captures_nothing(term: Sample, name: Name, value: Sample) -> Sample {
   claim every referent: Referent {

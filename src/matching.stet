@@ -8,6 +8,8 @@ part of binders
 //
 // It leaves the term as it was. Only a term that can be edited can be looked into without a copy.
 pub fn Syntax.match_rule(edit self, rule: Rule<Self>) -> Map<Name, Self>? {
+  claim if (old self).is_sample() { @sample() == (old self).sample() }
+
   if rule.left.fails_at_top(edit self) { return none }
 
   found = try rule.left.match_part(unpack(self))

@@ -227,3 +227,13 @@ spec fn Sample.hints_avoid(self, words: Set<Text>) -> Bool {
 spec fn fresh_names_avoid(spellings: Map<Name, Text>, words: Set<Text>) -> Bool {
   every name, spelling in spellings { name.serial == 0 or not words.has(spelling) }
 }
+
+// No hole is declared twice, or lists a spelling twice.
+spec fn are_declared_once(holes: [Hole]) -> Bool {
+  every at, hole in holes {
+    (every earlier in 0..at { holes[earlier].name != hole.name })
+      and every index in 0..hole.spellings.size {
+        every earlier in 0..index { hole.spellings[earlier] != hole.spellings[index] }
+      }
+  }
+}

@@ -15,6 +15,9 @@ pub data Rewritten<T> {
 pub fn Syntax.rewrite(take self, rules: [Rule<Self>], limit: Int) -> Rewritten<Self> {
   require limit >= 0
 
+  claim result.steps <= limit
+  claim result.is_finished or result.steps == limit
+
   var rewriter = Rewriter { rules, limit }
   term = rewriter.rewrite(unpack(self)).pack()
   Rewritten { term, steps: rewriter.steps, is_finished: not rewriter.is_stopped }

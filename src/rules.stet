@@ -43,6 +43,11 @@ pub fn Rule.new<T: Syntax>(
   holes: [Hole],
   given: Map<Text, T> = Map(),
 ) -> Rule<T> fails RuleError {
+  claim if succeeds and (old left).is_sample() {
+    are_declared_once(holes)
+      and every hole in holes { (old left).meaning().refers_to(:free(hole.name)) }
+  }
+
   declared = Declared {
     holes: spellings_by_hole(holes, left.free_names()),
     given: Set.of(given.keys()),
@@ -62,8 +67,14 @@ pub fn Rule.new<T: Syntax>(
 }
 
 fn spellings_by_hole(holes: [Hole], on_left: Set<Name>) -> Map<Name, List<Text>> fails RuleError {
+  claim succeeds == (are_declared_once(holes) and every hole in holes { on_left.has(hole.name) })
+
   var declared = Map<Name, List<Text>>()
-  for hole in holes {
+  for count, hole in holes {
+    invariant every name: Name {
+      declared.has(name) == any at in 0..count { holes[at].name == name }
+    }
+
     if declared.has(hole.name) { fail :repeated_hole(hole.name) }
     for at, spelling in hole.spellings {
       if hole.spellings[..at].has(spelling) { fail :repeated_spelling(hole.name, spelling) }
