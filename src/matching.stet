@@ -113,6 +113,8 @@ fn Place.role(self, variable: Variable, depth: Size) -> Role {
 }
 
 fn uses_only_listed<T: Syntax>(term: Unpacked<T>, place: Place, depth: Size) -> Bool {
+  claim result == place.allows(term, depth)
+
   if term.head is :variable(variable, _) and place.role(variable, depth) is :unlisted {
     return false
   }
@@ -157,10 +159,19 @@ fn Place.as_body(self) -> Place {
 // each spelling that's given there, as it's written under none of the rule's binders.
 // allow(may-not-terminate): each part is visited once, and a value lists nothing.
 fn Taken.moved_to(self, to: Place, values: Map<Text, Unpacked<T>>) -> Unpacked<T> {
-  if @place.value == to { return @term }
+  claim is_carried(@term, result, 0, @place.value, to, values)
+
+  if @place.value == to {
+    proof carried_in_place(@term, 0, to, values)
+    return @term
+  }
 
   var around = List<Visit<T>>(), visit = Visit { term: @term }
   loop {
+    invariant leads_to(@term, around, visit)
+    invariant visit.has_carried(@place.value, to, values)
+    invariant every outer in around { outer.has_carried(@place.value, to, values) }
+
     if visit.next() is some(inner) {
       around.push(replace(edit visit, inner))
       continue
@@ -184,6 +195,8 @@ fn moved_variable<T: Syntax>(
   to: Place,
   values: Map<Text, Unpacked<T>>,
 ) -> Unpacked<T> {
+  claim is_carried(term, result, depth, from, to, values)
+
   :variable(variable, node) = term.head else panic("expected a variable")
   position = match from.role(variable, depth) {
     :own(_) => return term
@@ -201,6 +214,12 @@ fn moved_variable<T: Syntax>(
 
 // Moves a value under this many binders. What's around it there has to be searched again.
 fn placed_under<T: Syntax>(value: Unpacked<T>, depth: Size) -> Unpacked<T> {
+  claim is_placed(value, result, 0, depth)
+
   taken = Taken { term: value, place: Frozen.of(Place { depth: 0, listed: [] }) }
-  Unpacked { ..taken.moved_to(Place { depth, listed: [] }, Map()), is_settled: false }
+  to = Place { depth, listed: [] }
+  values = Map<Text, Unpacked<T>>()
+  moved = taken.moved_to(to, values)
+  proof carried_is_placed(value, moved, 0, taken.place.value, to, values)
+  Unpacked { ..moved, is_settled: false }
 }

@@ -237,3 +237,76 @@ spec fn are_declared_once(holes: [Hole]) -> Bool {
       }
   }
 }
+
+// In these, a hole's subterm goes from one of the hole's places to another, and `depth` counts the
+// subterm's own binders around the part that's being looked at.
+
+// Whether the variable's binder is one of the rule's own.
+spec fn Place.binds(self, variable: Variable, depth: Int) -> Bool {
+  referent_at(variable, depth) is :outer(distance, _) and distance < @depth
+}
+
+spec fn Listed.is_variable(self, variable: Variable, depth: Int) -> Bool {
+  self is :variable(position)
+    and referent_at(variable, depth) == :outer(position.depth, position.index)
+}
+
+// Whether each variable that the subterm takes from the rule's binders is listed.
+spec fn Place.allows<T: Syntax>(self, term: Unpacked<T>, depth: Int) -> Bool {
+  (if term.head is :variable(variable, _) and @binds(variable, depth) {
+    any item in @listed { item.is_variable(variable, depth) }
+  }) and every inner in term.parts.value { @allows(inner, depth_in(term, depth)) }
+}
+
+spec fn depth_in<T: Syntax>(term: Unpacked<T>, depth: Int) -> Int {
+  if term.head is :binder(_) { depth + 1 } else { depth }
+}
+
+// Whether `now` is `was` with nothing captured. A variable that the rule doesn't bind refers to
+// what it did, as seen from the top of the matched part. A listed one is what its spelling now
+// means.
+spec fn is_carried<T: Syntax>(
+  was: Unpacked<T>,
+  now: Unpacked<T>,
+  depth: Int,
+  from: Place,
+  to: Place,
+  values: Map<Text, Unpacked<T>>,
+) -> Bool {
+  :variable(variable, node) = was.head
+    else return identical(now.head, was.head)
+      and now.parts.value.size == was.parts.value.size
+      and every at, inner in was.parts.value {
+        is_carried(inner, now.parts.value[at], depth_in(was, depth), from, to, values)
+      }
+
+  if not from.binds(variable, depth) {
+    return now.head is :variable(moved, its_node)
+      and identical(its_node, node)
+      and referent_at(moved, depth + to.depth) == referent_at(variable, depth + from.depth)
+  }
+
+  at = from.listed.find_where(item => item.is_variable(variable, depth)) else return true
+  match to.listed.get(at) {
+    some(:given(spelling)) =>
+      values.get(spelling) is some(value) and is_placed(value, now, 0, depth + to.depth)
+    some(item) => now.head is :variable(moved, its_node)
+      and identical(its_node, node)
+      and item.is_variable(moved, depth)
+    none => false
+  }
+}
+
+// Whether `now` is this value under `added` more binders, none of which captures anything.
+spec fn is_placed<T: Syntax>(value: Unpacked<T>, now: Unpacked<T>, depth: Int, added: Int) -> Bool {
+  :variable(variable, node) = value.head
+    else return identical(now.head, value.head)
+      and now.parts.value.size == value.parts.value.size
+      and every at, inner in value.parts.value {
+        is_placed(inner, now.parts.value[at], depth_in(value, depth), added)
+      }
+
+  now.head is :variable(moved, its_node)
+    and identical(its_node, node)
+    and referent_at(moved, depth + added) == referent_at(variable, depth)
+}
