@@ -1,4 +1,4 @@
-// What it takes to prove that moving a hole's subterm captures nothing.
+// What it takes to prove the claims about comparing and moving what holes take.
 
 part of binders
 
@@ -59,4 +59,12 @@ proof fn carried_is_placed<T: Syntax>(
       carried_is_placed(inner, now.parts.value[at], depth_in(value, depth), from, to, values)
     }
   }
+}
+
+spec fn all_line_up<T: Syntax>(
+  pairs: [(Unpacked<T>, Unpacked<T>, Size)],
+  from: Place,
+  to: Place,
+) -> Bool {
+  every pair in pairs { are_lined_up(pair.0, pair.1, pair.2, from, to) }
 }

@@ -129,8 +129,14 @@ fn uses_only_listed<T: Syntax>(term: Unpacked<T>, place: Place, depth: Size) -> 
 // Whether two subterms, each at its own place, are equal once their listed variables are lined up.
 // allow(may-not-terminate): each pair of parts is pending once.
 fn Taken.is_lined_up_with(self, other: Taken<T>) -> Bool {
+  spec answer = are_lined_up(@term, other.term, 0, @place.value, other.place.value)
+
+  claim result == answer
+
   var pending: List<(Unpacked<T>, Unpacked<T>, Size)> = [(@term, other.term, 0)]
   while pending.pop() is some((mine, its, depth)) {
+    invariant answer == all_line_up(pending, @place.value, other.place.value)
+
     if mine.head is :variable(a, _) and its.head is :variable(b, _) {
       if @place.role(a, depth) != other.place.role(b, depth) { return false }
     }
@@ -139,7 +145,19 @@ fn Taken.is_lined_up_with(self, other: Taken<T>) -> Bool {
       return false
     }
 
+    spec rest = all_line_up(pending, @place.value, other.place.value)
     for at, inner in mine.parts.value {
+      invariant all_line_up(pending, @place.value, other.place.value)
+        == (rest and every done in 0..at {
+          are_lined_up(
+            mine.parts.value[done],
+            its.parts.value[done],
+            depth_in(mine, depth),
+            @place.value,
+            other.place.value,
+          )
+        })
+
       pending.push((inner, its.parts.value[at], mine.head.depth_inside(depth)))
     }
   }

@@ -258,6 +258,34 @@ spec fn Place.allows<T: Syntax>(self, term: Unpacked<T>, depth: Int) -> Bool {
   }) and every inner in term.parts.value { @allows(inner, depth_in(term, depth)) }
 }
 
+// Where the variable is in the hole's list.
+spec fn Place.index_of(self, variable: Variable, depth: Int) -> Int? {
+  @listed.find_where(item => item.is_variable(variable, depth))
+}
+
+// Whether two subterms are equal, once the variables that are listed at their places are lined up.
+spec fn are_lined_up<T: Syntax>(
+  a: Unpacked<T>,
+  b: Unpacked<T>,
+  depth: Int,
+  from: Place,
+  to: Place,
+) -> Bool {
+  a.head.is_like(b.head.value)
+    and (if a.head is :variable(mine, _) and b.head is :variable(its, _) {
+      from.binds(mine, depth) == to.binds(its, depth)
+        and if from.binds(mine, depth) {
+          from.index_of(mine, depth) == to.index_of(its, depth)
+        } else {
+          referent_at(mine, depth + from.depth) == referent_at(its, depth + to.depth)
+        }
+    })
+    and a.parts.value.size == b.parts.value.size
+    and every at, inner in a.parts.value {
+      are_lined_up(inner, b.parts.value[at], depth_in(a, depth), from, to)
+    }
+}
+
 spec fn depth_in<T: Syntax>(term: Unpacked<T>, depth: Int) -> Int {
   if term.head is :binder(_) { depth + 1 } else { depth }
 }
@@ -286,7 +314,7 @@ spec fn is_carried<T: Syntax>(
       and referent_at(moved, depth + to.depth) == referent_at(variable, depth + from.depth)
   }
 
-  at = from.listed.find_where(item => item.is_variable(variable, depth)) else return true
+  at = from.index_of(variable, depth) else return true
   match to.listed.get(at) {
     some(:given(spelling)) =>
       values.get(spelling) is some(value) and is_placed(value, now, 0, depth + to.depth)
