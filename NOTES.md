@@ -44,12 +44,11 @@ None.
 - Making a rule fails, and names the culprit, if a hole is declared twice, lists a spelling twice or
   isn't on the left, if a listed spelling means nothing somewhere, if a given term has a hole that
   lists any, or if one of its terms isn't locally closed.
-- A listed spelling means the rule's nearest bound variable with that hint, which is the later one
-  if a pattern has it twice. Failing that, on the right only, it means the term given for it.
+- If one of a rule's patterns has a hint twice, a listed spelling means the later one.
 - A term may be given for a spelling that never needs it. It's checked like any other.
-- A hole that appears twice takes equal subterms, and the first is kept, with its hints and lines.
-- Each step rewrites the first part that matches, children before their node, by the earliest rule.
-  A result is finished only if no rule matches anywhere.
-- A bound variable on the right takes the hint of the variable that matched the first on the left
-  with its own hint. That goes for a given term's variables too, and "first" is in the order that
-  `map_children` reaches the patterns.
+- In the term that's being rewritten, a name that's spelled like a hole is an ordinary name.
+- A given term's bound variables inherit hints as the right side's do. The "first" namesake on the
+  left is the first that `map_children` reaches.
+- A node that counts as a variable, such as brackets around one, is a single part, and in a rule
+  it's replaced whole if that variable is a hole.
+- `rewrite` panics at a negative limit.

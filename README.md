@@ -3,7 +3,7 @@
 Locally nameless variable binding for a syntax tree of your own design. A bound variable is stored
 as a position and a free one as a name, and the original spellings are kept as hints for printing.
 You get substitution that never captures, equality that ignores bound names, binders of whole
-patterns, free-variable queries and readable renaming.
+patterns, free-variable queries, readable renaming and rewriting by rules.
 
 Add it with `stet add DIR local/binders`, where DIR is this folder.
 
@@ -13,7 +13,7 @@ Put a `Variable` in your variable nodes and a `Pattern` in your binders, and wri
 All of them are required.
 
 ```stet
-import local/binders { Name, Pattern, Supply, Syntax, Variable, Visitor }
+import local/binders { Hole, Name, Pattern, Rule, Supply, Syntax, Variable, Visitor }
 
 type Term = variable(Variable) | apply(Term, Term) | lambda(Pattern, Term)
 
@@ -88,6 +88,9 @@ Import `Syntax` by name wherever you call these.
 | `term.readable(reserved, respell)` | Returns a `tree` to print, with every variable spelled out. Pass your keywords and constants as `reserved`. Both arguments are optional. |
 | `binders.readable_together(terms, reserved, respell)` | The same for several terms, such as a goal and its hypotheses. |
 | `tree.bind_names()` | Turns a tree whose variables are all names, from a parser or from `readable`, into a term. |
+| `Rule.new(left, right, holes, given)` | Makes a rule from your own terms, or fails with a `RuleError` that names the culprit. `given` is optional. |
+| `term.rewrite(rules, limit)` | Returns the rewritten `term`, the number of `steps`, and `is_finished`, which means that no rule matches anywhere. |
+| `term.match_rule(rule)` | Matches a rule against the whole term, and returns none, or a Map of what each hole took. |
 | `term.check_tree()` | For your tests. Tries your five functions on each node of a term, and fails with the `Mistake` that it meets. |
 | `supply.fresh(hint)`, `supply.fresh_names(pattern)` | Makes names that differ from every written name, and from each other. |
 | `supply.avoid(term.free_names())` | Keeps a supply clear of a term that was saved earlier, or made with another supply. |
@@ -95,6 +98,53 @@ Import `Syntax` by name wherever you call these.
 Print only what `readable` returns, since a term's hints may clash. And don't compute with that tree
 until `bind_names` has turned it back. Even then a fresh free name comes back as a written one, `x`
 for `x#1`, so keep the original term if you still have to close it.
+
+## Rewriting by rules
+
+A rule has a left side, a right side, and some free names that you declare as holes. Its other free
+names are constants. Your tree needs no new function.
+
+```stet
+test "a function that's called in place is inlined" {
+  (a, b, x, y, v) = (Name("A"), Name("B"), Name("x"), Name("y"), Name("v"))
+
+  // ((fn x => B[x]) A) becomes B[x], with A for x.
+  beta = Rule.new(
+    Term.apply(lambda([x], variable(b)), variable(a)),
+    variable(b),
+    [Hole("A"), Hole("B", ["x"])],
+    given: Map<Text, Term>.of_pairs([("x", variable(a))]),
+  )
+
+  // ((fn v => fn y => (v y)) y)
+  var term = Term.apply(lambda([v], lambda([y], :apply(variable(v), variable(y)))), variable(y))
+  outcome = term.rewrite([beta], limit: 100)
+  expect print(outcome.term.readable().tree) == "fn y1 => (y y1)"
+  expect outcome.steps == 1 and outcome.is_finished
+
+  // The same, by hand.
+  took = term.match_rule(beta) else panic("no match")
+  expect took[b].instantiate([took[a]]) == outcome.term
+}
+```
+
+- A hole takes any subterm. Of the variables that the left side binds, it may use only those that it
+  lists, so `fn x => (F x)` → `F` only matches where `F` doesn't use `x`. It may use any that are
+  bound outside the matched part, and the term's positions may point out of it.
+- Wherever a hole appears, a spelling that it lists means the rule's nearest bound variable with
+  that hint. Where the right side has none, it means the term that's `given` for it, whose own holes
+  have to list nothing.
+- Matching ignores what equality ignores. A hole that appears twice has to take equal subterms, once
+  its listed variables are lined up, and the first is the one that's kept.
+- Each step replaces the first part that any rule matches, taking a node's children in order, and
+  before the node itself. The earliest rule that matches there wins.
+- What a hole carries over keeps its hints, and all that its nodes hold. A bound variable on the
+  right takes the hint of the variable that matched its first namesake on the left.
+- For a hole that lists spellings, `match_rule` returns the body of one binder of those variables,
+  in the listed order.
+
+`match_rule` leaves the term as it was, but needs one that it may edit, such as a `var`, since that
+lets it look at the top node without a copy. For any other, write `(copy term).match_rule(rule)`.
 
 ## Choosing new spellings
 
@@ -150,9 +200,10 @@ in `if edit self is :variable(current, _) { current = variable }`. Every call th
 
 ## Cost
 
-Each call takes time in proportion to the terms that it reads and writes. On a million nodes that's
-about 0.1 s, or 0.3 s for equality and renaming, and 0.8 s for `check_tree`. Queries and equality
-work on a copy, so they take that long even when the answer is near the root.
+Apart from those with rules, each call takes time in proportion to the terms that it reads and
+writes. On a million nodes that's about 0.1 s, or 0.3 s for equality and renaming, and 0.8 s for
+`check_tree`. Queries and equality work on a copy, so they take that long even when the answer is
+near the root.
 
 Opening and closing each walk the body, so descending through nested binders is quadratic: 2,000 of
 them take about 0.25 s. You can avoid that by not opening, since `instantiate` and `substitute` also
@@ -165,6 +216,23 @@ A `Frozen` child is walked and copied once for each place that it appears, so re
 
 The walks recurse. 100,000 nested binders are tested, and a term that's too deep for the stack, such
 as a million of them, panics.
+
+**Rewriting** takes the term apart once, tries the rules at each node, and puts it back together. On
+a million nodes that's about 2 s and 400 MB, with 100,000 small steps. The search never starts again
+from the top.
+
+- A rule that fails at a part's top node costs nothing for the rest of that part. One that fails
+  anywhere outside its holes costs no more than its own size.
+- A hole's subterm is walked if the hole is under a binder, on either side or once a given term is
+  put in, or appears twice on the left. Otherwise it's carried over for nothing, however large.
+- So a step at each of many nested binders is quadratic. Inlining 2,000 nested `let`s takes about
+  0.6 s, and 10,000 about 12 s.
+- A hole's list is searched for each variable that uses it, which only shows if it has thousands of
+  spellings.
+- The limit counts steps, and not size. A rule that repeats a hole can double the term at each step.
+
+`match_rule` reads only the top node if the rule fails there. Otherwise it takes a copy of the whole
+term apart, in about 0.8 s for a million nodes.
 
 ## What's proved
 
@@ -193,6 +261,20 @@ leaves, pairs, and binders of one child. They don't cover your tree's five funct
   when every position has its binder and a place in its pattern.
 - A variable that's renamed or renumbered keeps whatever else its node holds.
 - `check_tree` reports no mistake in any term of this tree.
+- A rule is only made if each hole is declared once, lists no spelling twice, and is on the left.
+- Rewriting takes no more steps than its limit, and if it's unfinished, it took that many.
+  `match_rule` leaves its term as it was.
+
+**Of what a hole takes,** in that same tree. These are about the helpers that matching and rewriting
+call, on a term that has been taken apart, and not about a whole step.
+
+- Moving a subterm to another place of its hole captures nothing. Each variable that the rule
+  doesn't bind still refers to what it did, and a listed one becomes what's listed at the new place.
+  No variable of a given term is captured either.
+- The check of a hole's subterm passes exactly when each variable that it takes from the rule's
+  binders is listed.
+- The two subterms of a repeated hole are accepted exactly when their nodes are alike, and their
+  variables are the same once the listed ones are lined up. Comparing two nodes is only tested.
 
 **With any tree:**
 
@@ -219,6 +301,10 @@ alone cover:
   error a failure gives.
 - That a variable takes your function's first usable offer, and that only a repeat fails the call.
 - That `check_tree` finds and names each mistake, and that it accepts other trees that are right.
+- Matching and rewriting as a whole, against tests/rule_model.tests, on small random rules and terms.
+  That includes that no step captures a variable or lets one escape, that a rule matches just when
+  its holes can be filled, what each spelling means, the order of steps, the hints, that a finished
+  term has no match left, and which rules are refused.
 - Saving variables and patterns, and children that are `Frozen` or in a `Map`.
 
 ## Checking your tree
@@ -230,11 +316,11 @@ fails with a `Mistake` that says which in plain words:
 | Mistake | Other calls that panic at it |
 |-|-|
 | A child is handed over twice, or a change to it is dropped | None |
-| A pattern is handed over twice, or a change to its hints is dropped | `readable` and `readable_together`, which are the calls that change hints |
+| A pattern is handed over twice, or a change to its hints is dropped | `readable`, `readable_together` and `rewrite`, and `match_rule` if a hole takes that node |
 | What a node hands over changes between calls, as when it reorders its children, or hands over a child and also a part of it | None |
 | `as_variable` doesn't return what `from_variable` or `set_variable` was given | None |
-| A variable reports a child or a binder | All |
-| A node doesn't leave just the binders that it enters | All but `is_alpha_equal` |
+| A variable reports a child or a binder | All that reach it |
+| A node doesn't leave just the binders that it enters | All that reach it, but `is_alpha_equal` |
 
 **It can't see a child that's never handed over,** or a pattern. To find one, put a different name
 in each child and expect to get them all back, and use each binder's variable.
