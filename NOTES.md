@@ -1,7 +1,9 @@
 # Notes
 
 ## Open questions about the spec
-None.
+- Should a fresh free name with the wildcard's spelling, such as `_#1` from opening `fn _ => …`, be
+  respelled? It isn't in a pattern, so it's treated like any fresh name: it can print as `_`, unless
+  `_` is reserved.
 
 ## Rules that must always hold
 1. Substituting never changes what any variable refers to: nothing is captured.
@@ -17,6 +19,8 @@ None.
    variable that's carried over still refers to what it did.
 9. A rule matches exactly when its holes can be filled, within what they list, so that its left side
    equals the part.
+10. If I name no wildcard, no spelling is treated as one.
+11. A wildcard never makes a variable with another hint give up that hint.
 
 ## Other rules that a user would notice
 - If a name is listed twice in a pattern, `close` and `bind_names` bind the later one. `readable`
@@ -30,7 +34,13 @@ None.
 - The respelling function serves fresh names and bound variables alike. An offer that an earlier
   variable with the same hint took counts as the first of a repeat.
 - With no respelling function, a new spelling is the hint and a number, as in `x1`, or `x1_1` if the
-  hint ends in a digit. So `_ _` prints as `_ _1`.
+  hint ends in a digit. So with no wildcard, `_ _` prints as `_ _1`.
+- Converting and readable renaming can each be given one spelling as the wildcard. In a pattern it
+  binds nothing, keeps its place, and is never respelled. A name with that spelling stays free.
+- A bound variable that's used isn't a wildcard, whatever its hint. If that's the wildcard's
+  spelling, it's respelled, or its uses would read as free (rule 5).
+- No variable is given the wildcard as a new spelling. Such an offer is passed over, like a reserved
+  one.
 - A written free name keeps its spelling even if that's reserved, since people keep their constants
   as free names.
 - Spellings are compared byte for byte, so a language that ignores case has to fold it first.
