@@ -412,7 +412,7 @@ proof fn reads_back(
   spelled: Map<Name, Text>,
 ) {
   require term.has_no_fresh_names(), spells_apart(spelled)
-  require term.is_printed_as(tree, scopes, spelled), tree.binds_to(reread, scopes)
+  require term.is_printed_as(tree, scopes, spelled), tree.binds_to(reread, scopes, none)
 
   claim reread.is_like(term)
 

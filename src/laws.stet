@@ -134,10 +134,10 @@ fn sample_is_alpha_equal(a: Sample, b: Sample) -> Bool {
   a.is_alpha_equal(b)
 }
 
-fn sample_bind_names(tree: Sample) -> Sample {
-  claim tree.binds_to(result, [])
+fn sample_bind_names(tree: Sample, wildcard: Text?) -> Sample {
+  claim tree.binds_to(result, [], wildcard)
 
-  tree.bind_names()
+  tree.bind_names(wildcard)
 }
 
 // Printing a term and reading it back gives the same term, apart from hints. A fresh free name

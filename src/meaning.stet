@@ -165,16 +165,19 @@ spec fn is_nearest(spelling: Text, scopes: [Pattern], level: Int, index: Int) ->
     and every inner in level + 1..scopes.size { not scopes[inner].hints.has(spelling) }
 }
 
-// Whether `term` is this tree with each written name bound to the nearest binder of its spelling.
-spec fn Sample.binds_to(self, term: Sample, scopes: [Pattern]) -> Bool {
+// Whether `term` is this tree with each written name bound to the nearest binder of its spelling,
+// unless that's the wildcard.
+spec fn Sample.binds_to(self, term: Sample, scopes: [Pattern], wildcard: Text?) -> Bool {
   match (self, term) {
     (:variable(:free(name), extra), :variable(variable, its_extra))
-      if name.serial == 0 and is_declared(name.spelling, scopes) => extra == its_extra
-        and variable is :bound(position)
-        and is_nearest(name.spelling, scopes, scopes.size - 1 - position.depth, position.index)
-    (:pair(a, b), :pair(c, d)) => a.binds_to(c, scopes) and b.binds_to(d, scopes)
+      if name.serial == 0 and name.spelling != wildcard and is_declared(name.spelling, scopes) =>
+        extra == its_extra
+          and variable is :bound(position)
+          and is_nearest(name.spelling, scopes, scopes.size - 1 - position.depth, position.index)
+    (:pair(a, b), :pair(c, d)) =>
+      a.binds_to(c, scopes, wildcard) and b.binds_to(d, scopes, wildcard)
     (:binder(pattern, body), :binder(its_pattern, its_body)) =>
-      pattern == its_pattern and body.binds_to(its_body, scopes + [pattern])
+      pattern == its_pattern and body.binds_to(its_body, scopes + [pattern], wildcard)
     else => self == term
   }
 }

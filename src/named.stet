@@ -4,12 +4,13 @@ part of binders
 
 // Binds each written name to the nearest binder that has its spelling as a hint, in one walk. Use
 // this only on a parser's tree or a Readable's: elsewhere hints mean nothing, and this would let
-// them capture free variables.
-pub fn Syntax.bind_names(take self) -> Self {
-  claim if (old self).is_sample() { (old self).sample().binds_to(result.sample(), []) }
+// them capture free variables. A `wildcard` keeps its place in a pattern but binds nothing, so a
+// name with that spelling stays free.
+pub fn Syntax.bind_names(take self, wildcard: Text? = none) -> Self {
+  claim if (old self).is_sample() { (old self).sample().binds_to(result.sample(), [], wildcard) }
 
   var term = self
-  _ = walk(edit term, Resolving {})
+  _ = walk(edit term, Resolving { wildcard })
   term
 }
 
@@ -17,6 +18,7 @@ pub fn Syntax.bind_names(take self) -> Self {
 type Declaration { level: Size, index: Size }
 
 type Resolving {
+  wildcard: Text?,
   // The declarations of each spelling that are in scope, innermost last.
   in_scope: Map<Text, List<Declaration>> = Map(),
   patterns: List<Pattern> = [],
@@ -47,13 +49,17 @@ spec fn Resolving.has_added(self, hints: [Text], fewer: Resolving) -> Bool {
 
 Resolving is Pass {
   spec fn has_walked(self, before: Resolving, was: Sample, now: Sample, depth: Int) -> Bool {
-    @patterns == before.patterns
+    @wildcard == before.wildcard
+      and @patterns == before.patterns
       and (every spelling: Text { @declarations(spelling) == before.declarations(spelling) })
-      and if before.is_current() and @patterns.size == depth { was.binds_to(now, @patterns) }
+      and if before.is_current() and @patterns.size == depth {
+        was.binds_to(now, @patterns, @wildcard)
+      }
   }
 
   fn variable(edit self, edit node: T, take variable: Variable, depth: Size) {
     :free(Name { spelling, serial: 0 }) = variable else return
+    if spelling == @wildcard { return }
     if @in_scope.get(spelling)?.last() is some(nearest) {
       node.set_variable(:bound(Position { depth: depth - 1 - nearest.level, index: nearest.index }))
     }

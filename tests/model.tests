@@ -54,9 +54,13 @@ pub fn only_child(parts: [Part]) -> Term {
   term
 }
 
-// Converts a named term to its locally nameless form.
-pub fn nameless(term: Term) -> Term {
-  map_variables(term, (variable, scopes) => look_up(variable, scopes))
+// Converts a named term to its locally nameless form. A name that's spelled as the wildcard stays
+// free.
+pub fn nameless(term: Term, wildcard: Text? = none) -> Term {
+  map_variables(term, (variable, scopes) => match variable {
+    :free(name) if name.spelling == wildcard => variable
+    else => look_up(variable, scopes)
+  })
 }
 
 fn look_up(variable: Variable, scopes: Scopes) -> Variable {
