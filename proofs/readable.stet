@@ -52,7 +52,7 @@ spec fn Survey.is_sound(self) -> Bool {
   @numbering.count == @bound.size
     and @time > 0
     and (every _, times in @free { times.has(0) })
-    and every usage in @bound { not usage.is_written }
+    and every usage in @bound { usage.kind == :bound }
 }
 
 // Whether the survey has every mention in this part, and the scope of each of its binders.
@@ -89,7 +89,7 @@ spec fn Survey.keeps(self, earlier: Survey, count: Int) -> Bool {
     and every number, usage in earlier.bound {
       usage.mentions.is_prefix_of(@bound[number].mentions)
         and @bound[number].start == usage.start
-        and @bound[number].is_written == usage.is_written
+        and @bound[number].kind == usage.kind
         and (number < count or @bound[number].end == usage.end)
     }
 }
@@ -141,7 +141,7 @@ spec fn Survey.has_entered(self, before: Survey, size: Size) -> Bool {
     and before.bound.is_prefix_of(@bound)
     and @bound.size == before.bound.size + size
     and every usage in @bound[before.bound.size..] {
-      usage.start == before.time and not usage.is_written
+      usage.start == before.time and usage.kind == :bound
     }
 }
 
@@ -227,16 +227,20 @@ spec fn Survey.has_surveyed_all<T: Syntax>(self, terms: [T], trees: [T]) -> Bool
 }
 
 // No variable is spelled like a bound one in whose scope it's mentioned, unless it's declared
-// later.
-spec fn Choice.avoids_clashes(self, survey: Survey) -> Bool {
+// later. A wildcard can't capture, so it only has to be unused.
+spec fn Choice.avoids_clashes(self, survey: Survey, wildcard: Text?) -> Bool {
   @bound.size == survey.bound.size and every later, usage in survey.bound {
-    (every earlier in 0..later {
-      @bound[earlier] != @bound[later] or not spellings.clashes(survey.bound[earlier], usage)
-    })
-      and every name, times in survey.free {
-        @free.get(name) != @bound[later]
-          or every time in times { not (usage.start <= time < usage.end) }
-      }
+    if @bound[later] == wildcard {
+      not spellings.is_used(usage)
+    } else {
+      (every earlier in 0..later {
+        @bound[earlier] != @bound[later] or not spellings.clashes(survey.bound[earlier], usage)
+      })
+        and every name, times in survey.free {
+          @free.get(name) != @bound[later]
+            or every time in times { not (usage.start <= time < usage.end) }
+        }
+    }
   }
 }
 
@@ -289,7 +293,7 @@ spec fn Choice.surrounds(
       })
       and every index in 0..pattern.hints.size {
         survey.bound.get(firsts[level] + index) is some(usage)
-          and usage.start <= start
+          and usage.start < start
           and end <= usage.end
       }
   }
@@ -308,8 +312,9 @@ proof fn is_printed(
   firsts: [Int],
   scopes: [Pattern],
   sizes: [Int],
+  wildcard: Text?,
 ) {
-  require chosen.avoids_clashes(survey), term.is_like(stamped), count >= 0
+  require chosen.avoids_clashes(survey, wildcard), term.is_like(stamped), count >= 0
   require sizes.size == scopes.size
     and every level, pattern in scopes { sizes[level] == pattern.hints.size }
   require term.is_scoped(sizes)
@@ -317,10 +322,10 @@ proof fn is_printed(
     chosen.has_spelled(stamped, tree, count, firsts)
   require chosen.surrounds(survey, scopes, firsts, time, time + stamped.duration(), count)
 
-  claim term.is_printed_as(tree, scopes, chosen.free)
+  claim term.is_printed_as(tree, scopes, chosen.free, wildcard)
 
   if (term, stamped, tree) is (:pair(a, b), :pair(c, d), :pair(e, f)) {
-    is_printed(a, c, e, survey, chosen, time, count, firsts, scopes, sizes)
+    is_printed(a, c, e, survey, chosen, time, count, firsts, scopes, sizes, wildcard)
     is_printed(
       b,
       d,
@@ -332,6 +337,7 @@ proof fn is_printed(
       firsts,
       scopes,
       sizes,
+      wildcard,
     )
   }
 
@@ -348,6 +354,7 @@ proof fn is_printed(
       firsts + [count],
       scopes + [pattern],
       sizes + [size],
+      wildcard,
     )
   }
 }
@@ -358,12 +365,13 @@ proof fn all_are_printed<T: Syntax>(
   trees: [T],
   survey: Survey,
   chosen: Choice,
+  wildcard: Text?,
 ) {
   require survey.has_surveyed_all(terms, stamped), survey.error is none
-  require chosen.avoids_clashes(survey), chosen.has_spelled_all(stamped, trees)
+  require chosen.avoids_clashes(survey, wildcard), chosen.has_spelled_all(stamped, trees)
 
   claim every at, term in terms {
-    term.sample().is_printed_as(trees[at].sample(), [], chosen.free)
+    term.sample().is_printed_as(trees[at].sample(), [], chosen.free, wildcard)
   } by {
     is_printed(
       terms[at].sample(),
@@ -376,6 +384,7 @@ proof fn all_are_printed<T: Syntax>(
       [],
       [],
       [],
+      wildcard,
     )
   }
 }
@@ -388,19 +397,34 @@ proof fn avoids(
   count: Int,
   firsts: [Int],
   words: Set<Text>,
+  wildcard: Text?,
 ) {
   require chosen.has_spelled(term, tree, count, firsts)
-  require every spelling in chosen.bound { not words.has(spelling) }
+  require every spelling in chosen.bound { spelling == wildcard or not words.has(spelling) }
 
-  claim tree.hints_avoid(words)
+  claim tree.hints_avoid(words, wildcard)
 }
 
-proof fn all_avoid<T: Syntax>(terms: [T], trees: [T], chosen: Choice, words: Set<Text>) {
+proof fn all_avoid<T: Syntax>(
+  terms: [T],
+  trees: [T],
+  chosen: Choice,
+  words: Set<Text>,
+  wildcard: Text?,
+) {
   require chosen.has_spelled_all(terms, trees)
-  require every spelling in chosen.bound { not words.has(spelling) }
+  require every spelling in chosen.bound { spelling == wildcard or not words.has(spelling) }
 
-  claim every at, tree in trees { tree.sample().hints_avoid(words) } by {
-    avoids(terms[at].sample(), trees[at].sample(), chosen, total_bound(terms[..at]), [], words)
+  claim every at, tree in trees { tree.sample().hints_avoid(words, wildcard) } by {
+    avoids(
+      terms[at].sample(),
+      trees[at].sample(),
+      chosen,
+      total_bound(terms[..at]),
+      [],
+      words,
+      wildcard,
+    )
   }
 }
 
@@ -410,18 +434,20 @@ proof fn reads_back(
   reread: Sample,
   scopes: [Pattern],
   spelled: Map<Name, Text>,
+  wildcard: Text?,
 ) {
   require term.has_no_fresh_names(), spells_apart(spelled)
-  require term.is_printed_as(tree, scopes, spelled), tree.binds_to(reread, scopes, none)
+  require term.is_printed_as(tree, scopes, spelled, wildcard),
+    tree.binds_to(reread, scopes, wildcard)
 
   claim reread.is_like(term)
 
   if (term, tree, reread) is (:pair(a, b), :pair(c, d), :pair(e, f)) {
-    reads_back(a, c, e, scopes, spelled)
-    reads_back(b, d, f, scopes, spelled)
+    reads_back(a, c, e, scopes, spelled, wildcard)
+    reads_back(b, d, f, scopes, spelled, wildcard)
   }
 
   if (term, tree, reread) is (:binder(_, a), :binder(pattern, b), :binder(_, c)) {
-    reads_back(a, b, c, scopes + [pattern], spelled)
+    reads_back(a, b, c, scopes + [pattern], spelled, wildcard)
   }
 }

@@ -142,27 +142,32 @@ fn sample_bind_names(tree: Sample, wildcard: Text?) -> Sample {
 
 // Printing a term and reading it back gives the same term, apart from hints. A fresh free name
 // would come back as a written one, so this is for terms that have none.
-fn print_then_read(term: Sample, reserved: Set<Text>) -> Sample fails BindingError {
+fn print_then_read(term: Sample, reserved: Set<Text>, wildcard: Text?) -> Sample
+    fails BindingError {
   claim succeeds == term.is_scoped([])
   claim if succeeds and term.has_no_fresh_names() { result.is_like(term) }
 
-  printed = term.readable(reserved)
+  printed = term.readable(reserved, wildcard: wildcard)
   Readable { tree, spellings: spelled } = printed
-  reread = tree.bind_names()
-  proof if term.has_no_fresh_names() { reads_back(term, tree, reread, [], spelled) }
+  reread = tree.bind_names(wildcard)
+  proof if term.has_no_fresh_names() { reads_back(term, tree, reread, [], spelled, wildcard) }
   reread
 }
 
 // The same, whatever a respelling function returns. A proof only covers the functions that the
 // package stores, and this table can stand for any.
-fn respell_then_read(term: Sample, reserved: Set<Text>, offers: Map<(Text, Int), Text>) -> Sample
-    fails BindingError {
+fn respell_then_read(
+  term: Sample,
+  reserved: Set<Text>,
+  offers: Map<(Text, Int), Text>,
+  wildcard: Text?,
+) -> Sample fails BindingError {
   claim if succeeds and term.has_no_fresh_names() { result.is_like(term) }
 
-  printed = term.readable(reserved, offer_from(_, _, offers))
+  printed = term.readable(reserved, offer_from(_, _, offers), wildcard)
   Readable { tree, spellings: spelled } = printed
-  reread = tree.bind_names()
-  proof if term.has_no_fresh_names() { reads_back(term, tree, reread, [], spelled) }
+  reread = tree.bind_names(wildcard)
+  proof if term.has_no_fresh_names() { reads_back(term, tree, reread, [], spelled, wildcard) }
   reread
 }
 

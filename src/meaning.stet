@@ -183,28 +183,30 @@ spec fn Sample.binds_to(self, term: Sample, scopes: [Pattern], wildcard: Text?) 
 }
 
 // Whether `tree` is this term with every variable spelled out, so that a reader takes each one for
-// what it is. `scopes` are the tree's own, and `spellings` are those of the free names.
+// what it is. `scopes` are the tree's own, and `spellings` are those of the free names. The reader
+// knows that the wildcard binds nothing.
 spec fn Sample.is_printed_as(
   self,
   tree: Sample,
   scopes: [Pattern],
   spellings: Map<Name, Text>,
+  wildcard: Text?,
 ) -> Bool {
   match (self, tree) {
     (:variable(variable, extra), :variable(:free(shown), its_extra)) => extra == its_extra
       and shown.serial == 0
       and match variable {
-        :free(name) =>
-          spellings.get(name) == shown.spelling and not is_declared(shown.spelling, scopes)
-        :bound(position) =>
-          is_nearest(shown.spelling, scopes, scopes.size - 1 - position.depth, position.index)
+        :free(name) => spellings.get(name) == shown.spelling
+          and (shown.spelling == wildcard or not is_declared(shown.spelling, scopes))
+        :bound(position) => shown.spelling != wildcard
+          and is_nearest(shown.spelling, scopes, scopes.size - 1 - position.depth, position.index)
       }
     (:leaf(label), :leaf(its_label)) => label == its_label
-    (:pair(a, b), :pair(c, d)) =>
-      a.is_printed_as(c, scopes, spellings) and b.is_printed_as(d, scopes, spellings)
+    (:pair(a, b), :pair(c, d)) => a.is_printed_as(c, scopes, spellings, wildcard)
+      and b.is_printed_as(d, scopes, spellings, wildcard)
     (:binder(pattern, body), :binder(its_pattern, its_body)) => pattern.hints.size
         == its_pattern.hints.size
-      and body.is_printed_as(its_body, scopes + [its_pattern], spellings)
+      and body.is_printed_as(its_body, scopes + [its_pattern], spellings, wildcard)
     else => false
   }
 }
@@ -217,13 +219,13 @@ spec fn spells_apart(spellings: Map<Name, Text>) -> Bool {
   }
 }
 
-// No binder in the term spells a variable as one of these words.
-spec fn Sample.hints_avoid(self, words: Set<Text>) -> Bool {
+// No binder in the term spells a variable as one of these words, apart from the wildcard.
+spec fn Sample.hints_avoid(self, words: Set<Text>, wildcard: Text?) -> Bool {
   match self {
     :variable(_, _) | :leaf(_) => true
-    :pair(left, right) => left.hints_avoid(words) and right.hints_avoid(words)
-    :binder(pattern, body) => body.hints_avoid(words)
-      and every hint in pattern.hints { not words.has(hint) }
+    :pair(left, right) => left.hints_avoid(words, wildcard) and right.hints_avoid(words, wildcard)
+    :binder(pattern, body) => body.hints_avoid(words, wildcard)
+      and every hint in pattern.hints { hint == wildcard or not words.has(hint) }
   }
 }
 

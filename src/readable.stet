@@ -20,10 +20,14 @@ pub type Respell = spellings.Respell
 // be. Then it takes the first offer of `respell` that isn't reserved or in use, or with no
 // `respell` it's numbered. It fails if the term isn't locally closed, or if an offer for a hint is
 // repeated before a usable one.
+//
+// A bound variable whose hint is the `wildcard` always keeps it, unless the variable is used. Then
+// it's respelled, since a wildcard binds nothing. Give `bind_names` the same one to read it back.
 pub fn Syntax.readable(
   take self,
   reserved: Set<Text> = Set(),
   respell: Respell? = none,
+  wildcard: Text? = none,
 ) -> Readable<Self> fails BindingError {
   claim if (old self).is_sample() {
     if not (old self).sample().is_scoped([]) {
@@ -34,15 +38,16 @@ pub fn Syntax.readable(
   }
 
   claim if (old self).is_sample() and succeeds {
-    (old self).sample().is_printed_as(result.tree.sample(), [], result.spellings)
+    (old self).sample().is_printed_as(result.tree.sample(), [], result.spellings, wildcard)
       and spells_apart(result.spellings)
   }
 
   claim if (old self).is_sample() and succeeds {
-    result.tree.sample().hints_avoid(reserved) and fresh_names_avoid(result.spellings, reserved)
+    result.tree.sample().hints_avoid(reserved, wildcard)
+      and fresh_names_avoid(result.spellings, reserved)
   }
 
-  var all = readable_together([self], reserved, respell)
+  var all = readable_together([self], reserved, respell, wildcard)
   Readable { tree: all.tree.remove(0), spellings: all.spellings }
 }
 
@@ -52,6 +57,7 @@ pub fn readable_together<T: Syntax>(
   take terms: List<T>,
   reserved: Set<Text> = Set(),
   respell: Respell? = none,
+  wildcard: Text? = none,
 ) -> Readable<List<T>> fails BindingError {
   claim if are_samples(old terms) {
     if every term in old terms { term.sample().is_scoped([]) } {
@@ -65,27 +71,30 @@ pub fn readable_together<T: Syntax>(
     result.tree.size == (old terms).size
       and spells_apart(result.spellings)
       and every at, term in old terms {
-        term.sample().is_printed_as(result.tree[at].sample(), [], result.spellings)
+        term.sample().is_printed_as(result.tree[at].sample(), [], result.spellings, wildcard)
       }
   }
 
   claim if are_samples(old terms) and succeeds {
     fresh_names_avoid(result.spellings, reserved)
-      and every tree in result.tree { tree.sample().hints_avoid(reserved) }
+      and every tree in result.tree { tree.sample().hints_avoid(reserved, wildcard) }
   }
 
   var trees = terms
   survey = survey_all(edit trees)
   if survey.error is some(error) { fail error }
 
-  chosen = survey.choose(reserved, respell) catch spellings.RepeatedOffer { hint } {
+  chosen = survey.choose(reserved, respell, wildcard) catch spellings.RepeatedOffer { hint } {
     fail :repeated_offer(hint)
   }
 
   spec stamped = trees
   respell_all(edit trees, chosen)
-  proof if are_samples(old terms) { all_are_printed(old terms, stamped, trees, survey, chosen) }
-  proof if are_samples(old terms) { all_avoid(stamped, trees, chosen, reserved) }
+  proof if are_samples(old terms) {
+    all_are_printed(old terms, stamped, trees, survey, chosen, wildcard)
+  }
+
+  proof if are_samples(old terms) { all_avoid(stamped, trees, chosen, reserved, wildcard) }
   Readable { tree: trees, spellings: chosen.free }
 }
 
@@ -106,19 +115,22 @@ fn survey_all<T: Syntax>(edit trees: List<T>) -> Survey {
 // A spelling for each free name, and for each bound variable by its number.
 type Choice { free: Map<Name, Text>, bound: List<Text> }
 
-fn Survey.choose(self, reserved: Set<Text>, respell: Respell?) -> Choice
+fn Survey.choose(self, reserved: Set<Text>, respell: Respell?, wildcard: Text?) -> Choice
     fails spellings.RepeatedOffer {
   claim if respell is none { succeeds }
-  claim if @is_sound() and succeeds { result.avoids_clashes(self) and spells_apart(result.free) }
+  claim if @is_sound() and succeeds {
+    result.avoids_clashes(self, wildcard) and spells_apart(result.free)
+  }
+
   claim if @is_sound() and succeeds {
     fresh_names_avoid(result.free, reserved)
-      and every spelling in result.bound { not reserved.has(spelling) }
+      and every spelling in result.bound { spelling == wildcard or not reserved.has(spelling) }
   }
 
   // Written names go first, so that the others give way to them.
   names = @free.keys().sorted_by(name => name.serial > 0)
   usages = names.map(name => @usage_of(name)) + @bound
-  var chosen = spellings.choose(usages, reserved, respell)
+  var chosen = spellings.choose(usages, reserved, respell, wildcard)
   proof if @is_sound() {
     prove every later, name in names {
       every earlier in 0..later {
@@ -241,7 +253,7 @@ fn Survey.usage_of(self, name: Name) -> spellings.Usage {
     start: 0,
     end: @time,
     mentions: @free[name],
-    is_written: name.serial == 0,
+    kind: if name.serial == 0 { :written } else { :fresh },
   }
 }
 

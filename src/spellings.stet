@@ -8,9 +8,12 @@ pub data Usage {
   end: Size,
   // When it's mentioned, in order. Its declaration counts, so two variables of one pattern clash.
   mentions: List<Size>,
-  // A free name that a person wrote keeps its spelling, even if that's reserved.
-  is_written: Bool = false,
+  kind: Kind = :bound,
 }
+
+// The first two are free names. One that a person wrote keeps its spelling, even if that's
+// reserved.
+pub type Kind = written | fresh | bound
 
 // A user's way of respelling, which makes an offer for a hint and a number.
 pub type Respell = fn(Str, Int) -> Text
@@ -23,10 +26,24 @@ pub spec fn clashes(earlier: Usage, later: Usage) -> Bool {
   any time in earlier.mentions { later.start <= time < later.end }
 }
 
+// Whether the variable is mentioned anywhere after its declaration.
+pub spec fn is_used(usage: Usage) -> Bool {
+  any time in usage.mentions { time > usage.start }
+}
+
+// Whether the variable would bind nothing if it were spelled this way.
+pub spec fn binds_nothing(usage: Usage, spelling: Text, wildcard: Text?) -> Bool {
+  usage.kind == :bound and spelling == wildcard
+}
+
 // Returns a spelling for each variable. They come in the order that their scopes start, and when
 // two clash, it's the later that gives up its hint.
-pub fn choose(usages: [Usage], reserved: Set<Text>, respell: Respell? = none) -> List<Text>
-    fails RepeatedOffer {
+pub fn choose(
+  usages: [Usage],
+  reserved: Set<Text>,
+  respell: Respell? = none,
+  wildcard: Text? = none,
+) -> List<Text> fails RepeatedOffer {
   require every at in 1..usages.size { usages[at - 1].start <= usages[at].start }
   require every usage in usages {
     usage.mentions.is_sorted() and every time in usage.mentions { time < usage.end }
@@ -34,8 +51,9 @@ pub fn choose(usages: [Usage], reserved: Set<Text>, respell: Respell? = none) ->
 
   claim if respell is none { succeeds }
   claim if succeeds { result.size == usages.size }
-  claim if succeeds { never_captures(usages, result) }
-  claim if succeeds { keeps_hints(usages, result, reserved) }
+  claim if succeeds { never_captures(usages, result, wildcard) }
+  claim if succeeds { keeps_hints(usages, result, reserved, wildcard) }
+  claim if succeeds { keeps_wildcards(usages, result, wildcard) }
   claim if succeeds {
     every at, spelling in result {
       spelling == usages[at].hint or every other in usages { spelling != other.hint }
@@ -43,21 +61,29 @@ pub fn choose(usages: [Usage], reserved: Set<Text>, respell: Respell? = none) ->
   }
 
   claim if succeeds {
-    every at, spelling in result { usages[at].is_written or not reserved.has(spelling) }
+    every at, spelling in result {
+      usages[at].kind == :written
+        or binds_nothing(usages[at], spelling, wildcard)
+        or not reserved.has(spelling)
+    }
   }
 
   // A new spelling differs from every hint, so that it never costs another variable its own.
   var inventor = Inventor { taken: Set.of(usages.map(usage => usage.hint)) }
+  if wildcard is some(spelling) { inventor.taken.add(spelling) }
+
   var holders = Map<Text, Holders>(), spellings = List<Text>()
   for at, usage in usages {
     invariant spellings.size == at
 
-    // Both rules hold of the spellings so far.
-    invariant never_captures(usages, spellings)
-    invariant keeps_hints(usages, spellings, reserved)
+    // The rules hold of the spellings so far.
+    invariant never_captures(usages, spellings, wildcard)
+    invariant keeps_hints(usages, spellings, reserved, wildcard)
+    invariant keeps_wildcards(usages, spellings, wildcard)
 
     // A spelling that was invented is nobody else's, then or later.
     invariant every other in usages { inventor.taken.has(other.hint) }
+    invariant if wildcard is some(spelling) { inventor.taken.has(spelling) }
     invariant every spelling in spellings { inventor.taken.has(spelling) }
     invariant every i in 0..at {
       spellings[i] == usages[i].hint or every other in usages { spellings[i] != other.hint }
@@ -65,7 +91,7 @@ pub fn choose(usages: [Usage], reserved: Set<Text>, respell: Respell? = none) ->
 
     // The holders have every mention that's still to come, and only true ones.
     invariant every i in 0..at {
-      if spellings[i] == usages[i].hint {
+      if spellings[i] == usages[i].hint and not binds_nothing(usages[i], spellings[i], wildcard) {
         every time in usages[i].mentions {
           time < usages[at - 1].start
             or (holders.get(spellings[i]) is some(held) and held.upcoming.has(time))
@@ -79,8 +105,15 @@ pub fn choose(usages: [Usage], reserved: Set<Text>, respell: Respell? = none) ->
       }
     }
 
-    is_allowed = usage.is_written or not reserved.has(usage.hint)
-    is_kept = is_allowed and holders.get_or_insert(usage.hint, Holders {}).admit(usage)
+    is_kept = if usage.kind == :bound and usage.hint == wildcard {
+      // A wildcard clashes with nothing. But it binds nothing, so a variable that's used can't be
+      // one.
+      usage.mentions.all(time => time <= usage.start)
+    } else {
+      is_allowed = usage.kind == :written or not reserved.has(usage.hint)
+      is_allowed and holders.get_or_insert(usage.hint, Holders {}).admit(usage)
+    }
+
     spellings.push(
       if is_kept { usage.hint } else { inventor.invent(usage.hint, reserved, respell) }
     )
@@ -89,23 +122,45 @@ pub fn choose(usages: [Usage], reserved: Set<Text>, respell: Respell? = none) ->
   spellings
 }
 
-// No two variables that clash are spelled alike.
-pub spec fn never_captures(usages: [Usage], spellings: [Text]) -> Bool {
+// No two variables that clash are spelled alike, unless one is a wildcard.
+pub spec fn never_captures(usages: [Usage], spellings: [Text], wildcard: Text?) -> Bool {
   spellings.size <= usages.size and every later in 0..spellings.size {
     every earlier in 0..later {
-      if spellings[earlier] == spellings[later] { not clashes(usages[earlier], usages[later]) }
+      if spellings[earlier] == spellings[later] {
+        not clashes(usages[earlier], usages[later])
+          or binds_nothing(usages[earlier], spellings[earlier], wildcard)
+          or binds_nothing(usages[later], spellings[later], wildcard)
+      }
     }
   }
 }
 
-// A variable only loses its hint if that's reserved, or is how one that it clashes with is spelled.
-pub spec fn keeps_hints(usages: [Usage], spellings: [Text], reserved: Set<Text>) -> Bool {
+// A variable only loses its hint if that's reserved, or is how one that it clashes with is spelled,
+// and never to a wildcard. `keeps_wildcards` has the rule for those that are hinted as wildcards.
+pub spec fn keeps_hints(
+  usages: [Usage],
+  spellings: [Text],
+  reserved: Set<Text>,
+  wildcard: Text?,
+) -> Bool {
   spellings.size <= usages.size and every later in 0..spellings.size {
     spellings[later] == usages[later].hint
-      or (reserved.has(usages[later].hint) and not usages[later].is_written)
+      or binds_nothing(usages[later], usages[later].hint, wildcard)
+      or (reserved.has(usages[later].hint) and usages[later].kind != :written)
       or any earlier in 0..later {
-        spellings[earlier] == usages[later].hint and clashes(usages[earlier], usages[later])
+        spellings[earlier] == usages[later].hint
+          and clashes(usages[earlier], usages[later])
+          and not binds_nothing(usages[earlier], spellings[earlier], wildcard)
       }
+  }
+}
+
+// A bound variable is spelled as the wildcard exactly when that's its hint and nothing uses it.
+pub spec fn keeps_wildcards(usages: [Usage], spellings: [Text], wildcard: Text?) -> Bool {
+  spellings.size <= usages.size and every at, spelling in spellings {
+    if usages[at].kind == :bound {
+      (spelling == wildcard) == (usages[at].hint == wildcard and not is_used(usages[at]))
+    }
   }
 }
 

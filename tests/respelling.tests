@@ -7,7 +7,7 @@ import binders { Name, Pattern, Readable, Supply, Syntax }
 import ./model
 import ./terms { Term, parse }
 
-fn primes(hint: Str, number: Int) -> Text { hint + "'".repeat(number) }
+pub fn primes(hint: Str, number: Int) -> Text { hint + "'".repeat(number) }
 
 fn with_g_as(value: Str, named: Str) -> Term {
   parse(named).bind_names().substitute(Name("g"), parse(value))
@@ -40,7 +40,7 @@ test "fresh names are respelled in the order of their terms" {
   expect names.map(name => readable.spellings[name]) == ["n", "n'", "n''"]
 }
 
-fn always_v(_hint: Str, _number: Int) -> Text { "v" }
+pub fn always_v(_hint: Str, _number: Int) -> Text { "v" }
 
 fn shown_with_v(value: Str, named: Str) -> Text {
   "{with_g_as(value, named).readable(respell: always_v).tree}"

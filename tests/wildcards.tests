@@ -1,8 +1,9 @@
 // Converting and printing with one spelling named as the wildcard.
 
-import binders { Syntax }
+import binders { Name, Syntax }
 
 import ./model
+import ./respelling { always_v, primes }
 import ./terms { Term, names, parse }
 
 fn converted(named: Str) -> Term { parse(named).bind_names(wildcard: "_") }
@@ -28,4 +29,72 @@ test "whichever spelling is the wildcard, names are bound as the model binds the
     wildcard = model.random_spelling(edit rng)
     expect named.bind_names(wildcard) == model.nameless(named, wildcard)
   })
+}
+
+fn shown(term: Term, reserved: [Text] = [], respell: binders.Respell? = none) -> Text {
+  "{term.readable(Set.of(reserved), respell, wildcard: "_").tree}"
+}
+
+fn with_g_as(value: Str, named: Str) -> Term {
+  converted(named).substitute(Name("g"), parse(value))
+}
+
+test "a pattern may have any number of wildcards" {
+  named = each("fn([_ _: a])", "fn([x _ y _ _: call(x y)])")
+  expect shown(converted(named)) == named
+  expect "{parse("fn([_ _: a])").bind_names().readable().tree}" == "fn([_ _1: a])"
+}
+
+test "a wildcard stays even if it's reserved" {
+  named = "fn([if _ _: if])"
+  expect shown(converted(named), ["_", "if"]) == "fn([if1 _ _: if1])"
+  expect "{parse(named).bind_names().readable(Set<Text>.of(["_", "if"])).tree}"
+    == "fn([if1 _1 _2: if1])"
+}
+
+test "a wildcard doesn't give way to a free name that's spelled like it" {
+  expect shown(converted("fn([_: call(f _)])")) == "fn([_: call(f _)])"
+
+  term = with_g_as("_", "fn([_: call(g a)])")
+  expect shown(term) == "fn([_: call(_ a)])"
+  expect converted(shown(term)).is_alpha_equal(term)
+  expect "{term.readable().tree}" == "fn([_1: call(_ a)])"
+}
+
+test "the other variables of a pattern are respelled as usual" {
+  term = with_g_as("x", "fn([_ x _: call(x g)])")
+  expect shown(term) == "fn([_ x1 _: call(x1 x)])"
+  expect shown(term, respell: primes) == "fn([_ x' _: call(x' x)])"
+  expect shown(converted("fn([_ _ _: a])"), respell: always_v) == "fn([_ _ _: a])"
+}
+
+test "any spelling can be the wildcard, and then no other is" {
+  term = parse("fn([* * _ _: a])").bind_names(wildcard: "*")
+  expect "{term.readable(wildcard: "*").tree}" == "fn([* * _ _1: a])"
+}
+
+test "terms that are shown together keep their wildcards" {
+  all = [converted("fn([_ _: a])"), converted("fn([_ _ _: b])")]
+  expect binders.readable_together(all, wildcard: "_").tree == all
+}
+
+test "a variable that's used gives up the wildcard's spelling" {
+  expect shown(parse("fn([_: ^0.0])")) == "fn([_1: _1])"
+  expect shown(parse("fn([_ _ _: ^0.1 _])")) == "fn([_ _1 _: _1 _])"
+  expect shown(parse("fn([_: [_: ^1.0]])")) == "fn([_1: [_: _1]])"
+  expect shown(parse("fn([_ _1: ^0.0])")) == "fn([_2 _1: _2])"
+  expect shown(parse("fn([_: ^0.0])"), respell: primes) == "fn([_': _'])"
+}
+
+test "the wildcard is never a new spelling" {
+  term = parse("fn([x x: ^0.1 y y#1])")
+  expect "{term.readable(wildcard: "x1").tree}" == "fn([x x2: x2 y y1])"
+  expect "{term.readable(respell: primes, wildcard: "y'").tree}" == "fn([x x': x' y y''])"
+  expect term.readable(respell: always_v, wildcard: "v") fails :repeated_offer("y")
+}
+
+test "a fresh free name isn't a wildcard" {
+  expect shown(parse("fn([_: _#1 _#2])")) == "fn([_: _ _1])"
+  expect shown(parse("fn([_: _#1 _])")) == "fn([_: _1 _])"
+  expect shown(parse("fn([_: _#1])"), ["_"]) == "fn([_: _1])"
 }
