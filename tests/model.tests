@@ -127,6 +127,26 @@ pub fn hints(term: Term) -> List<Text> {
   found
 }
 
+// Whether the term uses each of its bound variables, in the order of `hints`.
+pub fn are_used(term: Term) -> List<Bool> {
+  var count = 0, used = List.filled(hints(term).size, false)
+  numbered = map_hints(term, _ => {
+    count += 1
+    "{count - 1}"
+  })
+
+  _ = map_variables(numbered, (variable, scopes) => {
+    if variable is :bound(position) {
+      number = scopes[scopes.size - 1 - position.depth].hints[position.index]
+      used[number.to_int() else panic("each hint is a number")] = true
+    }
+
+    variable
+  })
+
+  used
+}
+
 pub data RepeatedOffer { hint: Text }
 
 // Returns the first offer for a hint that isn't in `unusable`.

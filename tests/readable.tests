@@ -42,11 +42,11 @@ test "a position that has no binder can't be spelled" {
 }
 
 // With its hints shuffled, a term is full of binders that would capture if they were printed so.
-fn clashing_term(edit rng: random.Rng) -> Term {
+pub fn clashing_term(edit rng: random.Rng) -> Term {
   model.map_hints(model.random_nameless(edit rng), _ => model.random_spelling(edit rng))
 }
 
-fn random_reserved(edit rng: random.Rng) -> Set<Text> {
+pub fn random_reserved(edit rng: random.Rng) -> Set<Text> {
   Set.of(List.filled_by(rng.below(3), _ => model.random_spelling(edit rng)))
 }
 

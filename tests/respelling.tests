@@ -61,7 +61,7 @@ test "an offer that an earlier variable took counts toward a repeat" {
 
 // Offers what's most likely to go wrong: other hints, what's offered for other hints, an empty
 // text, and the placeholders that renaming uses. The smaller `variety` is, the sooner it repeats.
-fn erratic(hint: Str, number: Int, seed: u32, variety: Int) -> Text {
+pub fn erratic(hint: Str, number: Int, seed: u32, variety: Int) -> Text {
   var rng = random.new(Int(seed) + 1000 * number + hint.bytes.sum(byte => Int(byte)))
   match rng.below(8) {
     0 => model.random_spelling(edit rng)
@@ -71,11 +71,11 @@ fn erratic(hint: Str, number: Int, seed: u32, variety: Int) -> Text {
 }
 
 // The spelling of each variable: the free ones as they first occur, and then the bound ones.
-fn spellings_in(readable: Readable<List<Term>>, free: [Name]) -> List<Text> {
+pub fn spellings_in(readable: Readable<List<Term>>, free: [Name]) -> List<Text> {
   free.map(name => readable.spellings[name]) + model.hints(together(readable.tree))
 }
 
-fn together(all: [Term]) -> Term { :node("", all.map(term => :child(term))) }
+pub fn together(all: [Term]) -> Term { :node("", all.map(term => :child(term))) }
 
 test "whoever gives way takes the first usable offer, and keeps its meaning" (seed: u32) {
   model.for_many(seed, (edit rng) => {

@@ -3,7 +3,9 @@
 import binders { Name, Syntax }
 
 import ./model
-import ./respelling { always_v, primes }
+import ./readable { clashing_term, random_reserved }
+import ./respelling { always_v, erratic, primes, spellings_in, together }
+import ./stating
 import ./terms { Term, names, parse }
 
 fn converted(named: Str) -> Term { parse(named).bind_names(wildcard: "_") }
@@ -97,4 +99,61 @@ test "a fresh free name isn't a wildcard" {
   expect shown(parse("fn([_: _#1 _#2])")) == "fn([_: _ _1])"
   expect shown(parse("fn([_: _#1 _])")) == "fn([_: _1 _])"
   expect shown(parse("fn([_: _#1])"), ["_"]) == "fn([_: _1])"
+}
+
+test "a variable that a rule gives a wildcard's hint is respelled if it's used" {
+  rule = stating.rule("B[x]", "fn([x: B])", "fn([x: seq(x B)])")
+  rewritten = converted("fn([_: _])").rewrite([rule], limit: 1).term
+  expect shown(rewritten) == "fn([_1: seq(_1 _)])"
+}
+
+// The wildcard is one of the spellings that these terms are full of. So it's also the hint of
+// variables that are used, the spelling of free names, a reserved word and an offer.
+test "only unused variables stay wildcards, and nothing else suffers for them" (seed: u32) {
+  model.for_many(seed, (edit rng) => {
+    all = List.filled_by(rng.below(3), _ => clashing_term(edit rng))
+    reserved = random_reserved(edit rng)
+    wildcard = model.random_spelling(edit rng)
+    respell = if rng.chance(0.5) { primes(_, _) } else { erratic(_, _, seed, 1_000_000) }
+
+    whole = together(all)
+    free = model.free_names(whole)
+    hints = free.map(name => name.spelling) + model.hints(whole)
+    used = model.are_used(whole)
+
+    // All but the pattern variables that have its spelling give way just as they do without it.
+    plain = spellings_in(binders.readable_together(all, reserved), free)
+    var expected = copy hints, unusable = Set.of(hints + [wildcard]).union(reserved)
+    for at, hint in hints {
+      is_hinted_so = at >= free.size and hint == wildcard
+      gives_way = if is_hinted_so { used[at - free.size] } else { plain[at] != hint }
+      if not gives_way { continue }
+      expected[at] = model.first_usable(hint, unusable, respell) catch _ {
+        expect binders.readable_together(all, reserved, respell, wildcard) fails :repeated_offer(
+          named
+        ) and named == hint
+        return
+      }
+
+      unusable.add(expected[at])
+    }
+
+    expect spellings_in(binders.readable_together(all, reserved, respell, wildcard), free)
+      == expected
+  })
+}
+
+test "a term that's printed with a wildcard reads back with its old meaning" (seed: u32) {
+  model.for_many(seed, (edit rng) => {
+    term = clashing_term(edit rng)
+    wildcard = model.random_spelling(edit rng)
+    printed = term.readable(random_reserved(edit rng), wildcard: wildcard)
+
+    meant = model.map_variables(term, (variable, _) => match variable {
+      :free(name) => :free(Name(printed.spellings[name]))
+      :bound(_) => variable
+    })
+
+    expect model.without_hints(model.nameless(printed.tree, wildcard)) == model.without_hints(meant)
+  })
 }
