@@ -88,6 +88,30 @@ fn exercise_clashes(depth: Size) {
 
 fn subscripted(hint: Str, number: Int) -> Text { "{hint}_{number}" }
 
+// Converts and prints a tree that should come back as it is, within half of the 10 s that's
+// allowed.
+fn check_prints_as_it_is(title: Str, parsed: Expr) {
+  start = Clock.monotonic()
+  check(title, () => parsed.bind_names(wildcard: "_").readable(wildcard: "_").tree == parsed)
+  if Clock.monotonic() - start > 5s { panic("{title} is too slow") }
+}
+
+fn exercise_wildcards(size: Size) {
+  Console.print("{size.with_commas()} wildcards, or pairs of them")
+  pattern = Pattern { hints: List.filled(size, "_") }
+  check_prints_as_it_is("one pattern", :function(pattern, name("a")))
+
+  var parsed = name("a")
+  for _ in 0..size { parsed = :function(Pattern { hints: ["_", "_"] }, parsed) }
+  check_prints_as_it_is("nested binders", parsed)
+
+  // These are all used, so none of them can keep its hint.
+  term = Expr.function(pattern, :call(name("_"), List.filled_by(size, at => position(0, at))))
+  check("used variables", () => {
+    term.readable(wildcard: "_").tree.bind_names(wildcard: "_").is_alpha_equal(term)
+  })
+}
+
 // Answers that depend on counting every binder, or every variable of a pattern.
 fn exercise_far_ends(size: Size) {
   Console.print("the far end of {size.with_commas()} binders or variables")
@@ -148,6 +172,7 @@ fn main() {
   exercise("100,000 nested binders", deep(100_000))
   exercise("a pattern of 100,000 variables", wide(100_000))
   exercise_clashes(100_000)
+  exercise_wildcards(100_000)
   exercise_far_ends(100_000)
   exercise_tables(200_000)
 
