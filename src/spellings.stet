@@ -101,7 +101,11 @@ pub fn choose(
 
     invariant every hint, held in holders {
       every time in held.upcoming {
-        any i in 0..at { spellings[i] == hint and usages[i].mentions.has(time) }
+        any i in 0..at {
+          spellings[i] == hint
+            and usages[i].mentions.has(time)
+            and not binds_nothing(usages[i], hint, wildcard)
+        }
       }
     }
 
