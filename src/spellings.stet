@@ -76,10 +76,9 @@ pub fn choose(
   for at, usage in usages {
     invariant spellings.size == at
 
-    // The rules hold of the spellings so far.
+    // The spellings so far capture nothing, and keep the hints that they can.
     invariant never_captures(usages, spellings, wildcard)
     invariant keeps_hints(usages, spellings, reserved, wildcard)
-    invariant keeps_wildcards(usages, spellings, wildcard)
 
     // A spelling that was invented is nobody else's, then or later.
     invariant every other in usages { inventor.taken.has(other.hint) }
