@@ -85,9 +85,9 @@ Import `Syntax` by name wherever you call these.
 | `term.free_names()`, `term.has_free(name)` | Finds the free variables. |
 | `term.is_locally_closed()` | Says whether every position has its binder. Check this of a term that's read from outside. |
 | `a.is_alpha_equal(b)` | Compares terms, ignoring bound names. Your tree's own `==` compares the hints too. |
-| `term.readable(reserved, respell)` | Returns a `tree` to print, with every variable spelled out. Pass your keywords and constants as `reserved`. Both arguments are optional. |
-| `binders.readable_together(terms, reserved, respell)` | The same for several terms, such as a goal and its hypotheses. |
-| `tree.bind_names()` | Turns a tree whose variables are all names, from a parser or from `readable`, into a term. |
+| `term.readable(reserved, respell, wildcard)` | Returns a `tree` to print, with every variable spelled out. Pass your keywords and constants as `reserved`. All three arguments are optional. |
+| `binders.readable_together(terms, reserved, respell, wildcard)` | The same for several terms, such as a goal and its hypotheses. |
+| `tree.bind_names(wildcard)` | Turns a tree whose variables are all names, from a parser or from `readable`, into a term. `wildcard` is optional. |
 | `Rule.new(left, right, holes, given)` | Makes a rule from your own terms, or fails with a `RuleError` that names the culprit. `given` is optional. |
 | `term.rewrite(rules, limit)` | Returns the rewritten `term`, the number of `steps`, and `is_finished`, which means that no rule matches anywhere. |
 | `term.match_rule(rule)` | Matches a rule against the whole term, and returns none, or a Map of what each hole took. |
@@ -161,12 +161,36 @@ test "a variable that gives way gets a prime" {
 }
 ```
 
-The numbers count from 1. The variable takes the first offer that isn't reserved, and that no
-variable in the terms has as a hint or has been given. If your function offers one spelling twice
-for a hint before a usable one, the call fails with `:repeated_offer(hint)`.
+The numbers count from 1. The variable takes the first offer that isn't reserved or the
+wildcard, and that no variable in the terms has as a hint or has been given. If your function offers
+one spelling twice for a hint before a usable one, the call fails with `:repeated_offer(hint)`.
 
 It has to be a named function, and not a closure. To give it more, pass a call with `_` for the hint
 and the number, as in `respell: with_mark(_, _, "*")`.
+
+## Wildcards
+
+If your patterns have a wildcard, which takes a value and binds no name, give its spelling to
+`bind_names`, and to `readable` or `readable_together`. A term doesn't remember it, so pass the same
+one each time.
+
+```stet
+test "a wildcard stays a wildcard" {
+  // fn _ _ => (f _), as a parser builds it.
+  body = Term.apply(variable(Name("f")), variable(Name("_")))
+  parsed = Term.lambda(Pattern { hints: ["_", "_"] }, body)
+
+  term = parsed.bind_names(wildcard: "_")
+  expect term.has_free(Name("_"))
+  expect print(term.readable(wildcard: "_").tree) == "fn _ _ => (f _)"
+}
+```
+
+- A wildcard binds nothing, so a name with its spelling stays free. It's never respelled, even if
+  it's reserved, and it never costs another variable its hint.
+- It has its place in its pattern, so `open` and `instantiate` take an item for it as usual.
+- No other call knows of wildcards. So `close`, or a rule, can make a variable whose hint is `_` and
+  that's used. That isn't a wildcard, and is respelled, as in `fn _1 => _1`.
 
 ## Describing your binders
 
@@ -250,13 +274,16 @@ leaves, pairs, and binders of one child. They don't cover your tree's five funct
   opening. Opening fails in just the three cases above. It accepts a supply's names for the pattern,
   if the supply has avoided the body's free names and the pattern has each variable that's used.
 - In a readable term, each bound variable's spelling leads to its own binder, and no free name's
-  leads to any. No two free names are spelled alike, and a written one keeps its spelling. That
-  holds for terms that are shown together too, and whatever your respelling function returns. It
-  fails if a term isn't locally closed. Otherwise it can only fail with `:repeated_offer`, and only
-  if you gave it a function.
-- In a readable term, only a written free name is ever spelled as one of your reserved words.
-- `bind_names` binds each written name to the nearest binder of its spelling, and changes nothing
-  else. So a readable term that had no fresh free names reads back the same, apart from its hints.
+  leads to any. A wildcard leads nowhere, so no bound variable that's used is spelled as one. No two
+  free names are spelled alike, and a written one keeps its spelling. That holds for terms that are
+  shown together too, and whatever your respelling function returns. It fails if a term isn't
+  locally closed. Otherwise it can only fail with `:repeated_offer`, and only if you gave it a
+  function.
+- In a readable term, only a written free name or a wildcard is ever spelled as one of your reserved
+  words.
+- `bind_names` binds each written name to the nearest binder of its spelling, unless that's the
+  wildcard, and changes nothing else. So a readable term that had no fresh free names reads back the
+  same, apart from its hints, if both calls have the same wildcard or none.
 - `free_names` and `has_free` find exactly the free names, and `is_locally_closed` is true exactly
   when every position has its binder and a place in its pattern.
 - A variable that's renamed or renumbered keeps whatever else its node holds.
@@ -285,8 +312,10 @@ call, on a term that has been taken apart, and not about a whole step.
 - When a position is moved under more binders, none of them captures it, and it still refers to the
   same variable.
 - Given where each variable is in scope and where it's mentioned, renaming never spells two alike if
-  one is mentioned in the other's scope. A variable loses its hint only to such a clash, or because
-  the hint is reserved. Only a written free name is spelled as a reserved word.
+  one is mentioned in the other's scope, unless one is a wildcard. A bound variable is spelled as
+  the wildcard exactly when that's its hint and it isn't used. Any other hint is lost only to such a
+  clash, never with a wildcard, or because it's reserved. Only a written free name or a wildcard is
+  spelled as a reserved word.
 
 ## What's only tested
 
@@ -295,8 +324,9 @@ terms are full of shadowing, and have up to 100 nested binders and 80 variables 
 alone cover:
 
 - Nodes of other shapes, with many children, several binders, or several children under one binder.
-- That renaming a whole term keeps every hint that it can. The proof above stops short of showing
-  that the walk reports the right hints, and no clash that isn't there.
+- That renaming a whole term keeps every wildcard, and every other hint that it can. The proof above
+  stops short of showing that the walk reports the right hints, and no use or clash that isn't
+  there.
 - Who gives way in a clash, what a new spelling looks like, the order of `free_names`, and which
   error a failure gives.
 - That a variable takes your function's first usable offer, and that only a repeat fails the call.
