@@ -264,36 +264,43 @@ These are about the calls that return. It isn't proved that a call never panics,
 
 **Of whole terms,** at any depth and with patterns of any size. The proofs run the package's real
 code on a tree of its own (src/sample.stet), whose nodes are variables that hold something more,
-leaves, pairs, and binders of one child. They don't cover your tree's five functions.
+leaves, pairs, and binders of one child. They don't cover your own tree, even if `check_tree`
+accepts it.
 
 - Substituting and instantiating put each value in just where its variable was. Every other
   variable, in the term or in a value, still refers to what it did, even a position that points out
   of the term. Instantiating fails exactly when a variable that's used has no value.
 - Two terms compare equal exactly when they're the same apart from the spellings of their hints.
 - Opening and then closing gives the body back, and so does closing over distinct names and then
-  opening. Opening fails in just the three cases above. It accepts a supply's names for the pattern,
-  if the supply has avoided the body's free names and the pattern has each variable that's used.
+  opening.
+- Opening fails exactly when a name is repeated, is already free in the body, or is missing for a
+  variable that's used. It accepts a supply's names for the pattern, if the supply has avoided the
+  body's free names and the pattern has each variable that's used.
 - In a readable term, each bound variable's spelling leads to its own binder, and no free name's
-  leads to any. A wildcard leads nowhere, so no bound variable that's used is spelled as one. No two
-  free names are spelled alike, and a written one keeps its spelling. That holds for terms that are
-  shown together too, and whatever your respelling function returns. It fails if a term isn't
-  locally closed. Otherwise it can only fail with `:repeated_offer`, and only if you gave it a
-  function.
+  leads to any. No bound variable that's used is spelled as the wildcard. No two free names are
+  spelled alike, and a written one keeps its spelling. That holds for terms that are shown together
+  too, and whatever your respelling function returns.
 - In a readable term, only a written free name or a wildcard is ever spelled as one of your reserved
   words.
+- `readable` fails if a term isn't locally closed. Otherwise it can only fail with
+  `:repeated_offer`, and only if you gave it a respelling function.
 - `bind_names` binds each written name to the nearest binder of its spelling, unless that's the
   wildcard, and changes nothing else. So a readable term that had no fresh free names reads back the
   same, apart from its hints, if both calls have the same wildcard or none.
 - `free_names` and `has_free` find exactly the free names, and `is_locally_closed` is true exactly
   when every position has its binder and a place in its pattern.
-- A variable that's renamed or renumbered keeps whatever else its node holds.
+- A variable that's renamed or renumbered keeps whatever else its node holds. For `rewrite` and
+  `match_rule`, that's only tested.
 - `check_tree` reports no mistake in any term of this tree.
 - A rule is only made if each hole is declared once, lists no spelling twice, and is on the left.
-- Rewriting takes no more steps than its limit, and if it's unfinished, it took that many.
-  `match_rule` leaves its term as it was.
+  That a good rule is accepted is only tested.
+- The `steps` that `rewrite` reports are never over the limit, and equal it if the term is
+  unfinished. That every step is counted is only tested.
+- `match_rule` leaves its term as it was.
 
-**Of what a hole takes,** in that same tree. These are about the helpers that matching and rewriting
-call, on a term that has been taken apart, and not about a whole step.
+**Of what a hole takes,** in that same tree. These are about three pieces of matching and rewriting.
+The rest is only tested, including taking your term apart, finding the variables that a hole lists,
+and putting the term back together. So it isn't proved that a whole step captures nothing.
 
 - Moving a subterm to another place of its hole captures nothing. Each variable that the rule
   doesn't bind still refers to what it did, and a listed one becomes what's listed at the new place.
@@ -303,19 +310,20 @@ call, on a term that has been taken apart, and not about a whole step.
 - The two subterms of a repeated hole are accepted exactly when their nodes are alike, and their
   variables are the same once the listed ones are lined up. Comparing two nodes is only tested.
 
-**With any tree:**
+**Of a supply:** it never returns a written name, one that it has returned before, or one that it
+was told to avoid. Two supplies can return the same name.
 
-- A supply never returns a written name, one that it has returned before, or one that it was told to
-  avoid.
-- For any one variable of a body, at any depth, opening and then closing gives it back, and so does
-  closing and then opening.
+**Of variables, apart from any tree.** These take it as given where each variable is, and which
+binders are around it. Finding that out in your own tree isn't proved.
+
+- Opening and then closing one variable gives it back, at any depth, and so does closing and then
+  opening.
 - When a position is moved under more binders, none of them captures it, and it still refers to the
   same variable.
-- Given where each variable is in scope and where it's mentioned, renaming never spells two alike if
-  one is mentioned in the other's scope, unless one is a wildcard. A bound variable is spelled as
-  the wildcard exactly when that's its hint and it isn't used. Any other hint is lost only to such a
-  clash, never with a wildcard, or because it's reserved. Only a written free name or a wildcard is
-  spelled as a reserved word.
+- Renaming never spells a variable like an outer one that's used in its scope, or like another in
+  its pattern, unless one of the two is a wildcard.
+- A bound variable is spelled as the wildcard exactly when that's its hint and it isn't used.
+- Any other hint is kept unless it's reserved or would clash, and a wildcard clashes with nothing.
 
 ## What's only tested
 
@@ -324,9 +332,8 @@ terms are full of shadowing, and have up to 100 nested binders and 80 variables 
 alone cover:
 
 - Nodes of other shapes, with many children, several binders, or several children under one binder.
-- That renaming a whole term keeps every wildcard, and every other hint that it can. The proof above
-  stops short of showing that the walk reports the right hints, and no use or clash that isn't
-  there.
+- That renaming a whole term keeps every wildcard, and every other hint that it can. Choosing the
+  spellings is proved, but not that the choice is given the term's true hints, uses and clashes.
 - Who gives way in a clash, what a new spelling looks like, the order of `free_names`, and which
   error a failure gives.
 - That a variable takes your function's first usable offer, and that only a repeat fails the call.
