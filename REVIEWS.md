@@ -100,3 +100,117 @@ README.md or NOTES.md names each of these gaps. I tried them, and they could hur
   20,000 functions side by side that each give up `x` take 635 MB to rename.
 - **The stack ends well short of README.md's million.** With the demo's tree, 150,000 nested binders
   work, and 200,000 panic.
+
+## 2027-01-06, at 64c372b
+
+A second review of the same code, so the two bugs above are still open. I read the code and the two
+earlier feature tickets, and tried these from callers that aren't committed.
+
+- Trees that keep a rule of their own: a normal form, valid identifiers, or small positions. Bugs 1
+  to 3 came from these.
+- Large rules, wide values, many rules on one goal, and a respelling function that ignores its hint.
+  Bugs 4 to 6 came from these.
+- Adding the package to a new project with `stet add`, and testing and releasing README.md's code
+  there. That works, and so do 64 tasks that share one list of rules.
+- 20,000 random sets of rules, on a generic tree with `Frozen` and `Box` children, source lines, and
+  tuples of one item that count as their variable. Matches that were built from a known answer gave
+  it back. Five steps at once equalled one at a time, opening before rewriting equalled opening
+  after, and `is_finished` agreed with `match_rule` at every part.
+
+### Bugs
+
+In the trees of bugs 1 to 3, `same_node` is `self == other`. The others use the demo's tree.
+
+**1. `match_rule` can destroy the caller's term, with no warning.** The tree is:
+
+```stet
+type F = variable(Variable) | neg(F) | both(F, F) | all(Pattern, F)
+```
+
+It never holds a double negation. So `map_children` hands over each child as usual, and ends with:
+
+```stet
+if self is :neg(:neg(inner)) { self = copy inner }
+```
+
+The rule is `neg(both(A, B))` → `A`, and `t` is a `var`.
+
+| Input | Right answer | What it did |
+|-|-|-|
+| `t` is `neg(p)`, and is matched with the rule | None, and `t` as it was | None, and `t` is now `^0.0` |
+| `t` is `neg(both(p, q))`, and is matched with it | `p` and `q`, and `t` as it was | None, and `t` is now `^0.0` |
+| `both(neg(both(p, q)), neg(r))`, rewritten by no rules | The same term | Panicked at a guard in `List.split_off` |
+
+README.md says that `match_rule` leaves the term as it was, and the second row also breaks rule 9 of
+NOTES.md. `rewrite` does find that row's match. `check_tree` accepts all three terms, and
+`substitute`, `readable` and `is_alpha_equal` work on this tree.
+
+README.md warns of a tree that "keeps a child's change only if the new child is a variable". This
+one drops no change, and no term, rule or right answer here has a double negation.
+
+**2. Equality and rewriting panic if a binder's name has to be an identifier.** The tree is:
+
+```stet
+type Ident = Text where it.bytes.first() is some('a'..='z' | '_')
+type T = variable(Variable) | lambda(Ident, T)
+```
+
+`map_children` hands over `Pattern { hints: [name] }`, and then stores its hint back in `name`.
+
+`fn x => x` should be `is_alpha_equal` to `fn y => y`, by rule 2, and `rewrite([], 0)` should return
+it as it is. Both panic with "not a valid Ident", though the caller only gave valid names.
+`check_tree` accepts the term, and `bind_names` and `readable` work. README.md mentions placeholders
+for hints, but not that a tree has to accept any text as one.
+
+**3. If a tree stores small positions, a long list panics, even with no variable in it.** The tree
+is for a language with at most 256 parameters to a function, and its `from_variable` converts a
+position with `u8(…)`.
+
+```stet
+type T = free(Name) | bound(u8, u8) | number(Int) | list(List<T>) | lambda(Pattern, T)
+```
+
+The input is a list of 257 numbers. It should equal itself, pass `check_tree`, come back from
+`rewrite([], 0)`, and not match `0` → `1`. All four calls panic in that conversion. `bind_names`,
+`substitute`, `close`, `open` and `readable` work on it.
+
+`check_tree` accepts a list of 256, so the test that README.md suggests wouldn't warn of this.
+README.md ties no position to a node's width, and src/checking.stet says that a tree may store its
+numbers in narrower types.
+
+**4. Inlining a wide value takes over a minute, where a tenth of a second would do.** The rule is
+`let x = A in B[x]` → `B[x]`, with `A` for `x`. Start with one call of 100,000 numbers, and put
+`let x = … in x` around it 20,000 times.
+
+Rewriting that takes 79 s, for 20,000 steps. The value is never under a binder, so README.md says
+that it's "carried over for nothing, however large". With `g(…)` around the same call, it takes
+0.11 s.
+
+**5. Renaming is quadratic in time and memory if the respelling function ignores its hint.** The
+function offers `"t{number}"`, as for a query's aliases. The term is one binder of `c0` to `c9999`,
+around a call of the free names `c0` to `c9999`, so each variable gives way.
+
+`readable` takes 7.7 s and 3.5 GB, and with half as many names 1.9 s and 0.9 GB. With
+`"{hint}_{number}"` it takes 0.02 s and 14 MB. README.md says that the call takes time in proportion
+to the terms that it reads and writes. Unlike the primes in the last review, these spellings are
+short.
+
+**6. `Rule.new` runs out of stack at the depth that README.md says is tested.** The input is a rule
+with no holes that unfolds the constant `c` into 100,000 nested `fn x` around `z`, or its reverse.
+The rule should be made, but the call panics with "The recursion is too deep". The unfolding works
+with 70,000, and `substitute` and `rewrite` both accept the term of 100,000.
+
+### For the owner to decide
+
+README.md or NOTES.md names each of these gaps, and the last review doesn't list them.
+
+- **Brackets around a hole vanish from a rule,** if they count as the variable inside them, as in
+  tests/wrapping.tests. `brackets(A)` → `A` is accepted, and then uses all of a limit of 1,000 steps
+  on `brackets(y + 0)` and leaves the brackets there. `A + 0` → `negate(brackets(A))` turns
+  `y + y + 0` into `negate(y + y)`. Putting `y + y` for `A` in `negate(brackets(A))` by `substitute`
+  loses them too. A printer that relies on those brackets would show another meaning.
+- **Failing at a wide top node is slow in `match_rule`.** Trying `A + 0` → `A` 1,000 times on a call
+  of 100,000 numbers takes 18 s. `rewrite` tries 1,000 such rules at all of its nodes in 0.3 s.
+- **A repeated hole can take exponential time, on a small term with a small answer.** Let `V` be `z`
+  with `let x = … in x + x` around it 26 times. Inlining and `minus(A, A)` → `0` finish
+  `minus(V, V)` in 53 steps, 13 MB and 18 s. With 20 `let`s it's 0.3 s, and the limit doesn't help.
