@@ -32,15 +32,18 @@ spec fn are_alike<T: Syntax>(left: [T], right: [T]) -> Bool {
 // One thing that a node reported to its visitor.
 type Report = child | enter(Size) | leave
 
-// Takes a tree apart, a node at a time. `shape` is what the latest node reported.
-type Dismantler<T> { pending: List<T>, shape: List<Report> = [] }
+// Takes a tree apart, a node at a time. `shape` is what the latest node reported, and `hint_count`
+// is how many hints that had.
+type Dismantler<T> { pending: List<T>, shape: List<Report> = [], hint_count: Size = 0 }
 
 // Returns another node, with placeholders for its children and hints. They're numbered by when they
 // were reported, so that `same_node` notices if two nodes report theirs in different orders, as two
-// Maps with the same keys may. Otherwise a child would be compared with the wrong one.
+// Maps with the same keys may. Otherwise a child would be compared with the wrong one. No two
+// are alike, since a node may keep its hints as a Map's keys.
 fn Dismantler.next_node<T: Syntax>(edit self) -> T? {
   var node = try @pending.pop()
   @shape.clear()
+  @hint_count = 0
   if node.as_variable() is none { node.map_children(edit self) } else { check_is_leaf(edit node) }
   node
 }
@@ -52,7 +55,8 @@ Dismantler<T: Syntax> is Visitor<T> {
   }
 
   fn enter(edit self, edit pattern: Pattern) {
-    for edit hint in pattern.hints { hint = placeholder_hint(@shape.size) }
+    for at, edit hint in pattern.hints { hint = placeholder_hint(@hint_count + at) }
+    @hint_count += pattern.hints.size
     @shape.push(:enter(pattern.hints.size))
   }
 

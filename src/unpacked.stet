@@ -194,7 +194,7 @@ fn Unpacked.pack(self) -> T {
       :binder(pattern) => packer.patterns.push(pattern)
       :node(shell) => {
         var node = shell.frame()
-        packer.reports = 0
+        packer.hint_count = 0
         node.map_children(edit packer)
         packer.children.push(node)
       }
@@ -205,20 +205,24 @@ fn Unpacked.pack(self) -> T {
 }
 
 // Puts a node's children and hints back. The next of each is the last in its list.
-type Packer<T: Syntax> { children: List<T> = [], patterns: List<Pattern> = [], reports: Size = 0 }
+type Packer<T: Syntax> {
+  children: List<T> = [],
+  patterns: List<Pattern> = [],
+  hint_count: Size = 0,
+}
 
 Packer<T: Syntax> is Visitor<T> {
-  fn child(edit self, edit term: T) {
-    term = @children.pop() else panic("{Mistake.unsteady}")
-    @reports += 1
-  }
+  fn child(edit self, edit term: T) { term = @children.pop() else panic("{Mistake.unsteady}") }
 
   fn enter(edit self, edit pattern: Pattern) {
     // A pattern that's handed over twice would be left with placeholders for its hints.
-    if pattern.hints.any(hint => hint != placeholder_hint(@reports)) { panic(pattern_not_kept) }
+    for hint in pattern.hints {
+      if hint != placeholder_hint(@hint_count) { panic(pattern_not_kept) }
+      @hint_count += 1
+    }
+
     pattern = @patterns.pop() else panic("{Mistake.unsteady}")
-    @reports += 1
   }
 
-  fn leave(edit self) { @reports += 1 }
+  fn leave(edit self) {}
 }
