@@ -21,6 +21,8 @@
    equals the part.
 10. If I name no wildcard, no spelling is treated as one.
 11. A wildcard never makes a variable with another hint give up that hint.
+12. Rewriting by no rules returns my term, and matching leaves it as it was. Like rule 2, that holds
+    on a tree that keeps rules of its own, if it accepts what README.md says it has to.
 
 ## Other rules that a user would notice
 - If a name is listed twice in a pattern, `close` and `bind_names` bind the later one. `readable`
@@ -59,6 +61,9 @@
 - In the term that's being rewritten, a name that's spelled like a hole is an ordinary name.
 - A given term's bound variables inherit hints as the right side's do. The "first" namesake on the
   left is the first that `map_children` reaches.
+- If a new node can't hold the hints that it inherits, the first variable with each hint keeps it,
+  and the later ones get `v0`, `v1` and so on, passing over any that the node has. Its patterns
+  still share a hint if it can hold that.
 - A node that counts as a variable, such as brackets around one, is a single part, and in a rule
   it's replaced whole if that variable is a hole.
 - `rewrite` panics at a negative limit.

@@ -106,12 +106,8 @@ fn Template.filled(self, found: Match<T>, values: Map<Text, Unpacked<T>>) -> Unp
     :fixed(head, templates) => {
       var parts = List<Unpacked<T>>()
       for inner in templates { parts.push(inner.filled(found, values)) }
+      if head is :node(shell) { shell.fit_hints(edit parts) }
       Unpacked { head: found.with_matched_hints(head), parts: Frozen.of(parts) }
     }
   }
-}
-
-fn Match.with_matched_hints(self, head: Frozen<Head<T>>) -> Frozen<Head<T>> {
-  :binder(pattern) = head else return head
-  Frozen.of(:binder(Pattern { hints: pattern.hints.map(hint => @hints.get(hint) else hint) }))
 }

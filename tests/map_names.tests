@@ -126,4 +126,5 @@ test "both variables survive if they'd inherit one hint" {
   expect outcome.steps == 1 and outcome.is_finished
   expect outcome.term.is_alpha_equal(converted("u:Int v:Bool", "v"))
   expect outcome.term is :lambda(types, _) and types.values() == ["Int", "Bool"]
+  expect is_same(outcome.term, converted("x:Int v0:Bool", "v0"))
 }
