@@ -6,7 +6,7 @@ import binders { Name, Pattern, Rule, Syntax, Variable, Visitor }
 
 import ./model
 import ./rule_model { Stated }
-import ./terms { Part, Term }
+import ./terms { Part, Term, parse }
 
 // It drops a hint that's already in the same pattern, or if the node is a `g`, in the same node.
 // The node then loses its label too, as a Map would lose what it has for that key.
@@ -24,6 +24,12 @@ Picky is Syntax {
       visit_parts(edit label, edit parts, edit seen, edit visitor)
     }
   }
+}
+
+// It also stops at a hint that the package mustn't make up, unless that came from the random terms.
+fn is_allowed(hint: Str) -> Bool {
+  hint.starts_with("x1_1")
+    or (hint.bytes.first() is some('a'..='z') and hint.bytes.all(c => c is 'a'..='z' | '0'..='9'))
 }
 
 fn picky(take term: Term) -> Picky { Picky { term } }
@@ -44,6 +50,7 @@ fn visit_parts(
       :scope(pattern, inner) => {
         visitor.enter(edit pattern)
         if label != "g" { seen.clear() }
+        if not pattern.hints.all(hint => is_allowed(hint)) { panic("given {pattern}") }
         size = pattern.hints.size
         pattern.hints.retain(hint => seen.add(hint))
         if pattern.hints.size < size { label = "lost" }
@@ -120,6 +127,16 @@ test "any term comes back whole, and equals just what differs in its hints" (see
       expect picky(term).is_alpha_equal(picky(other))
         == (model.without_hints_or_lines(term) == model.without_hints_or_lines(other))
     }
+  })
+}
+
+fn lettered(hint: Str, number: Int) -> Text { "{hint}n{number}" }
+
+test "any term can be printed and read back" (seed: u32) {
+  model.for_many(seed, (edit rng) => {
+    named = model.map_variables(model.random_bush(edit rng, 4), (_, _) => :free(Name("x")))
+    term = picky(fitted(named)).bind_names().substitute(Name("x"), picky(parse("f(y z)")))
+    expect term.readable(respell: lettered).tree.bind_names().is_alpha_equal(term)
   })
 }
 
