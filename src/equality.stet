@@ -55,7 +55,7 @@ Dismantler<T: Syntax> is Visitor<T> {
   }
 
   fn enter(edit self, edit pattern: Pattern) {
-    for at, edit hint in pattern.hints { hint = placeholder_hint(@hint_count + at) }
+    for at, edit hint in pattern.hints { hint = stamp(@hint_count + at) }
     @hint_count += pattern.hints.size
     @shape.push(:enter(pattern.hints.size))
   }
@@ -67,4 +67,5 @@ fn placeholder<T: Syntax>(number: Size) -> T {
   T.from_variable(:bound(Position { depth: 0, index: number }))
 }
 
-fn placeholder_hint(number: Size) -> Text { "{number}" }
+// Every hint that the package makes up for its own work. A tree may only accept identifiers.
+fn stamp(number: Size) -> Text { "v{number}" }

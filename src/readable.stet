@@ -194,10 +194,8 @@ fn Numbering.find(self, position: Position) -> Size? {
   if position.index < scope.count { scope.first + position.index } else { none }
 }
 
-// What stands in place of a hint between the two walks. A pattern that's handed over twice would
-// get two sets of spellings and have room for one, and its stamps give that away.
-fn stamp(number: Size) -> Text { "v{number}" }
-
+// A stamp stands in place of each hint between the two walks. A pattern that's handed over twice
+// would get two sets of spellings and have room for one, and its stamps give that away.
 const pattern_not_kept = "map_children handed over a pattern twice, or dropped a change to it"
 
 // The first walk, which notes when each variable is in scope and when it's mentioned.

@@ -217,7 +217,7 @@ Packer<T: Syntax> is Visitor<T> {
   fn enter(edit self, edit pattern: Pattern) {
     // A pattern that's handed over twice would be left with placeholders for its hints.
     for hint in pattern.hints {
-      if hint != placeholder_hint(@hint_count) { panic(pattern_not_kept) }
+      if hint != stamp(@hint_count) { panic(pattern_not_kept) }
       @hint_count += 1
     }
 
