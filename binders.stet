@@ -12,7 +12,7 @@ import ./src/spellings
 
 part src/walk, src/queries, src/supply, src/binding, src/substitution, src/equality
 part src/named, src/readable, src/checking
-part src/unpacked, src/rules, src/matching, src/rewriting, src/inheriting
+part src/unpacked, src/wrappers, src/rules, src/matching, src/rewriting, src/inheriting
 part src/sample, src/meaning, src/laws, proofs/lemmas, proofs/readable, proofs/rules
 
 // The name of a free variable. Its serial is 0 if a person wrote it, and otherwise tells it apart

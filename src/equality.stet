@@ -42,10 +42,14 @@ type Dismantler<T> { pending: List<T>, shape: List<Report> = [], hint_count: Siz
 // are alike, since a node may keep its hints as a Map's keys.
 fn Dismantler.next_node<T: Syntax>(edit self) -> T? {
   var node = try @pending.pop()
+  @hollow(edit node)
+  node
+}
+
+fn Dismantler.hollow<T: Syntax>(edit self, edit node: T) {
   @shape.clear()
   @hint_count = 0
   if node.as_variable() is none { node.map_children(edit self) } else { check_is_leaf(edit node) }
-  node
 }
 
 Dismantler<T: Syntax> is Visitor<T> {

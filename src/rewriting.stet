@@ -51,8 +51,9 @@ fn Rewriter.rewrite(edit self, take whole: Unpacked<T>) -> Unpacked<T> {
     var term = visit.rebuilt().unwrapped()
 
     // A variable and its wrappers are one part, so only the outermost of them tries the rules.
-    is_hidden =
-      term.head is :variable(_, _) and around.last() is some(parent) and parent.term.is_wrapper()
+    is_hidden = term.head is :variable(_, _)
+      and around.last() is some(parent)
+      and parent.term.head.is_wrapper()
     if not @is_stopped and not is_hidden { @step(edit term) }
     if term.is_settled or @is_stopped or is_hidden {
       visit = around.pop() else return term
@@ -63,11 +64,9 @@ fn Rewriter.rewrite(edit self, take whole: Unpacked<T>) -> Unpacked<T> {
   }
 }
 
-fn Unpacked.is_wrapper(self) -> Bool { @head is :node(shell) and shell.wrapper is not none }
-
 // A wrapper becomes a variable when its child does.
 fn Unpacked.unwrapped(take self) -> Unpacked<T> {
-  if @is_wrapper() and @parts.value is [inner] and inner.head is :variable(variable, _) {
+  if @head.is_wrapper() and @parts.value is [inner] and inner.head is :variable(variable, _) {
     return Unpacked.new(:variable(variable, @pack()))
   }
 

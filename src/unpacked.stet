@@ -25,8 +25,8 @@ type Head<T: Syntax> =
 type Shell<T: Syntax> {
   blank: T,
   shape: List<Report>,
-  // A wrapper, such as a pair of brackets, counts as the variable that's inside it. So its blank
-  // hands over nothing, and it takes this version, around some other node, to put its child back.
+  // A wrapper's blank is a variable, and hands over nothing. It takes this version, around a node
+  // like its own child, to put a child back.
   wrapper: T? = none,
 }
 
@@ -39,33 +39,38 @@ fn Unpacked.new(take head: Head<T>, take parts: List<Unpacked<T>> = []) -> Unpac
 
 // allow(may-not-terminate): `map_children` only hands over parts of a node, and trees are finite.
 fn unpack<T: Syntax>(take whole: T) -> Unpacked<T> {
-  var dismantler = Dismantler<T> { pending: [whole] }, filler: Frozen<Head<T>>? = none
-  var nodes = List<(Frozen<Head<T>>, List<Sight>)>()
+  var dismantler = Dismantler<T> { pending: [whole] }
+  var heads = List<Frozen<Head<T>>>(), all_sights = List<List<Sight>>()
+
+  // A copy of what's left from the first node that may be a wrapper, and that node's number.
+  var spare: (Dismantler<T>, Size)? = none
   while edit dismantler.pending.last() is some(next) {
     variable = next.as_variable()
     sights = if variable is none { look_at(edit next) } else { [] }
-    frame = if sights is [:child(none)] { frame_of(edit next, filler) } else { none }
+    if spare is none and sights is [:child(none)] { spare = (copy dismantler, heads.size) }
+
     blank = dismantler.next_node() else panic("a node was pending")
-    if variable is some(found) {
-      nodes.push((Frozen.of(:variable(found, blank)), sights))
-      continue
-    }
+    heads.push(
+      Frozen.of(
+        if variable is some(found) {
+          :variable(found, blank)
+        } else {
+          :node(Shell { blank, shape: dismantler.shape })
+        }
+      )
+    )
 
-    is_wrapper = blank.as_variable() is not none
-    head = Frozen.of(Head.node(Shell {
-      blank,
-      shape: dismantler.shape,
-      wrapper: if is_wrapper { frame } else { none },
-    }))
+    all_sights.push(sights)
+  }
 
-    if not is_wrapper { filler = head }
-    nodes.push((head, sights))
+  if take spare is some((rest, at)) and heads[at..].any(head => head.is_wrapper()) {
+    heads = Framer { heads, at, spare: rest }.framed()
   }
 
   // The last child was taken apart first, so this meets a node's children in order, and then it.
   var done = List<Unpacked<T>>()
   no_parts = Frozen.of(List<Unpacked<T>>())
-  while nodes.pop() is some((head, sights)) {
+  while heads.pop() is some(head) and all_sights.pop() is some(sights) {
     if sights.is_empty() {
       done.push(Unpacked { head, parts: no_parts })
       continue
@@ -104,13 +109,6 @@ fn arranged<T: Syntax>(
   parts
 }
 
-// Copies a node that may be a wrapper, with some other node in place of its only child. That's the
-// latest blank, which is cheap to copy, or at the root the child itself.
-fn frame_of<T: Syntax>(edit node: T, filler: Frozen<Head<T>>?) -> T {
-  some(:node(shell)) = filler else return node
-  with_children(edit node, [shell.blank])
-}
-
 // Copies a node with others in place of its children, which aren't read, and are then put back.
 fn with_children<T: Syntax>(edit node: T, take others: List<T>) -> T {
   var swapper = Swapper { others }
@@ -144,6 +142,10 @@ fn Head.is_like(self, other: Head<T>) -> Bool {
     (:binder(pattern), :binder(its_pattern)) => pattern.hints.size == its_pattern.hints.size
     else => false
   }
+}
+
+fn Head.is_wrapper(self) -> Bool {
+  self is :node(shell) and shell.blank.as_variable() is not none
 }
 
 fn Head.as_variable(self) -> Variable? {
