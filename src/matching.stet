@@ -21,17 +21,23 @@ pub fn Syntax.match_rule(edit self, rule: Rule<Self>) -> Map<Name, Self>? {
   by_hole
 }
 
-// Whether the term's top node rules out a match. This reads nothing below that node.
+// Whether the term's top node rules out a match. This only reads below a node with one child.
 fn Template.fails_at_top(self, edit term: T) -> Bool {
   :fixed(head, _) = self else return false
   is_variable = term.as_variable() is not none
   :node(shell) = head else return not is_variable
   if is_variable { return true }
 
-  // A wrapper would turn into a variable if it were given a placeholder.
-  count = look_at(edit term).count(sight => sight is :child(_))
-  others = List.filled_by(count, at => if count == 1 { shell.frame() } else { placeholder<T>(at) })
-  not head.is_like(unpack(with_children(edit term, others)).head.value)
+  sights = look_at(edit term)
+  if sights is not [:child(_)] {
+    return not head.is_like(unpack(cut_below(edit term, 0, sights)).head.value)
+  }
+
+  // It may be a wrapper, so only a copy can be given a placeholder.
+  if shell.shape != [:child] { return true }
+  var dismantler = Dismantler<T> { pending: [] }, top = stump_of(edit term)
+  dismantler.hollow(edit top)
+  not shell.blank.same_node(top)
 }
 
 // What a hole took, as it is in the matched part, and the place where it did.

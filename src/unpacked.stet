@@ -109,29 +109,6 @@ fn arranged<T: Syntax>(
   parts
 }
 
-// Copies a node with others in place of its children, which aren't read, and are then put back.
-fn with_children<T: Syntax>(edit node: T, take others: List<T>) -> T {
-  var swapper = Swapper { others }
-  node.map_children(edit swapper)
-  changed = copy node
-  swapper.count = 0
-  node.map_children(edit swapper)
-  changed
-}
-
-type Swapper<T> { others: List<T>, count: Size = 0 }
-
-Swapper<T: Syntax> is Visitor<T> {
-  fn child(edit self, edit term: T) {
-    edit other = @others.get(@count) else panic("{Mistake.unsteady}")
-    swap(edit term, edit other)
-    @count += 1
-  }
-
-  fn enter(edit self, edit _pattern: Pattern) {}
-  fn leave(edit self) {}
-}
-
 // Whether two heads are the same, apart from hints and from which variable each one is.
 fn Head.is_like(self, other: Head<T>) -> Bool {
   match (self, other) {

@@ -50,3 +50,65 @@ Framer<T: Syntax> is Visitor<T> {
   fn enter(edit self, edit _pattern: Pattern) { panic("{Mistake.unsteady}") }
   fn leave(edit self) { panic("{Mistake.unsteady}") }
 }
+
+// Following a chain recurses, so one that's longer than this is copied with all that's below it.
+const longest_followed = 10_000
+
+// Copies a term down to its first node that can't be a wrapper, and leaves the term as it was.
+fn stump_of<T: Syntax>(edit term: T) -> T {
+  var chain = Chain<T> {}
+  chain.child(edit term)
+  if chain.end is some(sights) { cut_below(edit term, chain.length, sights) } else { copy term }
+}
+
+// Follows nodes that have just one child. `end` is what the node after them hands over.
+type Chain<T> { length: Size = 0, end: List<Sight>? = none }
+
+Chain<T: Syntax> is Visitor<T> {
+  // allow(may-not-terminate): it stops at `longest_followed`.
+  fn child(edit self, edit term: T) {
+    sights = look_at(edit term)
+    if sights is not [:child(_)] {
+      @end = sights
+    } else if @length < longest_followed {
+      @length += 1
+      term.map_children(edit self)
+    }
+  }
+
+  fn enter(edit self, edit _pattern: Pattern) {}
+  fn leave(edit self) {}
+}
+
+// Copies a term with placeholders for the children of the node that's `levels` down, and that hands
+// over `sights`. Those children aren't read, and are then put back.
+fn cut_below<T: Syntax>(edit term: T, levels: Size, sights: [Sight]) -> T {
+  others = List.filled_by(sights.count(sight => sight is :child(_)), at => placeholder<T>(at))
+  var swapper = Swapper { others, levels }
+  term.map_children(edit swapper)
+  cut = copy term
+  swapper.count = 0
+  term.map_children(edit swapper)
+  cut
+}
+
+type Swapper<T> { others: List<T>, levels: Size, count: Size = 0 }
+
+Swapper<T: Syntax> is Visitor<T> {
+  // allow(may-not-terminate): each call has one level fewer to go down.
+  fn child(edit self, edit term: T) {
+    if @levels > 0 {
+      @levels -= 1
+      term.map_children(edit self)
+      @levels += 1
+      return
+    }
+
+    edit other = @others.get(@count) else panic("{Mistake.unsteady}")
+    swap(edit term, edit other)
+    @count += 1
+  }
+
+  fn enter(edit self, edit _pattern: Pattern) {}
+  fn leave(edit self) {}
+}
