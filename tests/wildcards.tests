@@ -95,8 +95,16 @@ test "the wildcard is never a new spelling" {
   expect term.readable(respell: always_v, wildcard: "v") fails :repeated_offer("y")
 }
 
-test "a fresh free name isn't a wildcard" {
-  expect shown(parse("fn([_: _#1 _#2])")) == "fn([_: _ _1])"
+test "a fresh free name never prints as the wildcard" {
+  term = parse("call(f _#1)")
+  expect shown(term) == "call(f _1)"
+  expect term.readable(wildcard: "_").spellings[names("_#1")[0]] == "_1"
+  expect shown(term, respell: primes) == "call(f _')"
+  expect "{term.readable().tree}" == "call(f _)"
+
+  expect shown(converted("fn([_: call(f _#1 _#2 _)])")) == "fn([_: call(f _1 _2 _)])"
+  expect shown(converted("fn([_1 _: call(f _#1 _1)])")) == "fn([_1 _: call(f _2 _1)])"
+  expect shown(parse("fn([_: _#1 _#2])")) == "fn([_: _1 _2])"
   expect shown(parse("fn([_: _#1 _])")) == "fn([_: _1 _])"
   expect shown(parse("fn([_: _#1])"), ["_"]) == "fn([_: _1])"
 }
