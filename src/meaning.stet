@@ -229,8 +229,11 @@ spec fn Sample.hints_avoid(self, words: Set<Text>, wildcard: Text?) -> Bool {
   }
 }
 
-spec fn fresh_names_avoid(spellings: Map<Name, Text>, words: Set<Text>) -> Bool {
-  every name, spelling in spellings { name.serial == 0 or not words.has(spelling) }
+// No fresh name is spelled as one of these words, or as the wildcard.
+spec fn fresh_names_avoid(spellings: Map<Name, Text>, words: Set<Text>, wildcard: Text?) -> Bool {
+  every name, spelling in spellings {
+    name.serial == 0 or (spelling != wildcard and not words.has(spelling))
+  }
 }
 
 // No hole is declared twice, or lists a spelling twice.

@@ -44,7 +44,7 @@ pub fn Syntax.readable(
 
   claim if (old self).is_sample() and succeeds {
     result.tree.sample().hints_avoid(reserved, wildcard)
-      and fresh_names_avoid(result.spellings, reserved)
+      and fresh_names_avoid(result.spellings, reserved, wildcard)
   }
 
   var all = readable_together([self], reserved, respell, wildcard)
@@ -76,7 +76,7 @@ pub fn readable_together<T: Syntax>(
   }
 
   claim if are_samples(old terms) and succeeds {
-    fresh_names_avoid(result.spellings, reserved)
+    fresh_names_avoid(result.spellings, reserved, wildcard)
       and every tree in result.tree { tree.sample().hints_avoid(reserved, wildcard) }
   }
 
@@ -123,7 +123,7 @@ fn Survey.choose(self, reserved: Set<Text>, respell: Respell?, wildcard: Text?) 
   }
 
   claim if @is_sound() and succeeds {
-    fresh_names_avoid(result.free, reserved)
+    fresh_names_avoid(result.free, reserved, wildcard)
       and every spelling in result.bound { spelling == wildcard or not reserved.has(spelling) }
   }
 

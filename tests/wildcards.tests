@@ -129,12 +129,18 @@ test "only unused variables stay wildcards, and nothing else suffers for them" (
     hints = free.map(name => name.spelling) + model.hints(whole)
     used = model.are_used(whole)
 
-    // All but the pattern variables that have its spelling give way just as they do without it.
+    // Those that don't have its spelling give way just as they do without it.
     plain = spellings_in(binders.readable_together(all, reserved), free)
     var expected = copy hints, unusable = Set.of(hints + [wildcard]).union(reserved)
     for at, hint in hints {
-      is_hinted_so = at >= free.size and hint == wildcard
-      gives_way = if is_hinted_so { used[at - free.size] } else { plain[at] != hint }
+      gives_way = if hint != wildcard {
+        plain[at] != hint
+      } else if at < free.size {
+        free[at].serial > 0
+      } else {
+        used[at - free.size]
+      }
+
       if not gives_way { continue }
       expected[at] = model.first_usable(hint, unusable, respell) catch _ {
         expect binders.readable_together(all, reserved, respell, wildcard) fails :repeated_offer(
