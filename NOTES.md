@@ -1,9 +1,7 @@
 # Notes
 
 ## Open questions about the spec
-- Should a fresh free name with the wildcard's spelling, such as `_#1` from opening `fn _ => …`, be
-  respelled? It isn't in a pattern, so it's treated like any fresh name: it can print as `_`, unless
-  `_` is reserved.
+None.
 
 ## Rules that must always hold
 1. Substituting never changes what any variable refers to: nothing is captured.
@@ -23,6 +21,7 @@
 11. A wildcard never makes a variable with another hint give up that hint.
 12. Rewriting by no rules returns my term, and matching leaves it as it was. Like rule 2, that holds
     on a tree that keeps rules of its own, if it accepts what README.md says it has to.
+13. If I name a wildcard, no fresh name prints as it.
 
 ## Other rules that a user would notice
 - If a name is listed twice in a pattern, `close` and `bind_names` bind the later one. `readable`

@@ -22,7 +22,8 @@ pub type Respell = spellings.Respell
 // repeated before a usable one.
 //
 // A bound variable whose hint is the `wildcard` always keeps it, unless the variable is used. Then
-// it's respelled, since a wildcard binds nothing. Give `bind_names` the same one to read it back.
+// it's respelled, since a wildcard binds nothing. So is a fresh free name with that spelling. Give
+// `bind_names` the same wildcard to read the term back.
 pub fn Syntax.readable(
   take self,
   reserved: Set<Text> = Set(),

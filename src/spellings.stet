@@ -113,7 +113,8 @@ pub fn choose(
       // one.
       usage.mentions.all(time => time <= usage.start)
     } else {
-      is_allowed = usage.kind == :written or not reserved.has(usage.hint)
+      is_allowed =
+        usage.kind == :written or (usage.hint != wildcard and not reserved.has(usage.hint))
       is_allowed and holders.get_or_insert(usage.hint, Holders {}).admit(usage)
     }
 
@@ -148,7 +149,7 @@ pub spec fn keeps_hints(
 ) -> Bool {
   spellings.size <= usages.size and every later in 0..spellings.size {
     spellings[later] == usages[later].hint
-      or binds_nothing(usages[later], usages[later].hint, wildcard)
+      or (usages[later].hint == wildcard and usages[later].kind != :written)
       or (reserved.has(usages[later].hint) and usages[later].kind != :written)
       or any earlier in 0..later {
         spellings[earlier] == usages[later].hint
@@ -158,11 +159,14 @@ pub spec fn keeps_hints(
   }
 }
 
-// A bound variable is spelled as the wildcard exactly when that's its hint and nothing uses it.
+// A bound variable is spelled as the wildcard exactly when that's its hint and nothing uses it. A
+// fresh name never is.
 pub spec fn keeps_wildcards(usages: [Usage], spellings: [Text], wildcard: Text?) -> Bool {
   spellings.size <= usages.size and every at, spelling in spellings {
-    if usages[at].kind == :bound {
-      (spelling == wildcard) == (usages[at].hint == wildcard and not is_used(usages[at]))
+    match usages[at].kind {
+      :bound => (spelling == wildcard) == (usages[at].hint == wildcard and not is_used(usages[at]))
+      :fresh => spelling != wildcard
+      :written => true
     }
   }
 }
