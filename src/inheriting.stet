@@ -67,6 +67,7 @@ fn gather_patterns<T: Syntax>(parts: [Unpacked<T>], edit patterns: List<Pattern>
 }
 
 // Puts others in their place. The next is the last in its list.
+// allow(may-not-terminate): each call is on the parts of one of these binders.
 fn put_patterns<T: Syntax>(edit parts: List<Unpacked<T>>, edit patterns: List<Pattern>) {
   for edit inner in parts {
     if inner.head is not :binder(_) { continue }
