@@ -56,3 +56,15 @@ test "a formula with several negations can be rewritten" {
   expect term.rewrite([first_of_two()], 9)
     == Rewritten { term: Formula.both(p, :neg(r)), steps: 1, is_finished: true }
 }
+
+test "rules see a double negation that a step builds, and it's only cancelled at the end" {
+  term = Formula.both(:neg(p), r)
+  negate_p = Rule.new(p, Formula.neg(q), [])
+  drop_q = Rule.new(Formula.both(q, a), a, [Hole("A")])
+  outcome = term.rewrite([negate_p, drop_q], 9)
+  expect outcome == Rewritten { term: Formula.both(q, r), steps: 1, is_finished: true }
+  expect outcome.term.rewrite([negate_p, drop_q], 9).term == r
+
+  // The inner negation is still a part.
+  expect term.rewrite([negate_p, Rule.new(Formula.neg(q), r, [])], 9).term == :both(:neg(r), r)
+}

@@ -1,5 +1,9 @@
 // A tree of types and expressions, neither of which can go in the other's place.
 
+import runtime
+import sim
+import tasks
+
 import binders { Hole, Name, Pattern, Rewritten, Rule, Syntax, Variable, Visitor }
 
 type Type = variable(Variable) | int | list(Type)
@@ -117,4 +121,11 @@ test "a rule for one sort passes over the other" {
   term = converted(function(:list(:list(:int)), :negate(:negate(name("x")))))
   expect term.rewrite([cancel, flatten], 9)
     == Rewritten { term: converted(identity()), steps: 2, is_finished: true }
+}
+
+test "a step that puts a type in an expression's place is left to the traversal to refuse" {
+  sim.allow_panics(1)
+  rule = Rule.new(converted(name("y")), Node.of_type(:int), [])
+  _ = tasks.isolated(() => converted(:negate(name("y"))).rewrite([rule], 1)) catch _ {}
+  expect runtime.last_stop()?.message is some(why) and why.contains("a type for an expression")
 }
