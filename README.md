@@ -89,7 +89,7 @@ Import `Syntax` by name wherever you call these.
 | `binders.readable_together(terms, reserved, respell, wildcard)` | The same for several terms, such as a goal and its hypotheses. |
 | `tree.bind_names(wildcard)` | Turns a tree whose variables are all names, from a parser or from `readable`, into a term. `wildcard` is optional. |
 | `Rule.new(left, right, holes, given)` | Makes a rule from your own terms, or fails with a `RuleError` that names the culprit. `given` is optional. |
-| `term.rewrite(rules, limit)` | Returns the rewritten `term`, the number of `steps`, and `is_finished`, which means that no rule matches anywhere. |
+| `term.rewrite(rules, limit)` | Returns the rewritten `term`, the number of `steps`, and `is_finished`, which means that no rule matches anywhere in what the steps built. |
 | `term.match_rule(rule)` | Matches a rule against the whole term, and returns none, or a Map of what each hole took. |
 | `term.check_tree()` | For your tests. Tries your five functions on each node of a term, and fails with the `Mistake` that it meets. |
 | `supply.fresh(hint)`, `supply.fresh_names(pattern)` | Makes names that differ from every written name, and from each other. |
@@ -139,7 +139,8 @@ test "a function that's called in place is inlined" {
 - Each step replaces the first part that any rule matches, taking a node's children in order, and
   before the node itself. The earliest rule that matches there wins.
 - What a hole carries over keeps its hints, and all that its nodes hold. A bound variable on the
-  right takes the hint of the variable that matched its first namesake on the left.
+  right takes the hint of the variable that matched its first namesake on the left, unless its node
+  can't hold that hint twice.
 - For a hole that lists spellings, `match_rule` returns the body of one binder of those variables,
   in the listed order.
 
@@ -191,6 +192,8 @@ test "a wildcard stays a wildcard" {
 - It has its place in its pattern, so `open` and `instantiate` take an item for it as usual.
 - No other call knows of wildcards. So `close`, or a rule, can make a variable whose hint is `_` and
   that's used. That isn't a wildcard, and is respelled, as in `fn _1 => _1`.
+- A fresh name with its spelling, such as `_#1` from opening `fn _ => …`, is respelled just as if
+  that were reserved, so it prints as `_1`. A written `_` stays.
 
 ## Describing your binders
 
@@ -221,6 +224,42 @@ that you hand them over. So loop over the sorted keys, if `{a: 1, b: 2}` should 
 A variable has no children, so write `(x : A)` as a node whose children are `x` and `A`. If a
 variable's node holds more, such as a type or a source line, have `set_variable` leave that alone, as
 in `if edit self is :variable(current, _) { current = variable }`. Every call then keeps it.
+
+## What your tree has to accept
+
+Your tree may keep rules of its own, such as types apart from expressions, a normal form, or names
+that are a Map's keys. To compare and rebuild nodes, the package puts stand-ins in them for a while.
+`map_children` has to keep these as they're given, and leave a term alone if its visitor does.
+
+**Children.** A place that holds a child may be given:
+
+- Any variable, as `from_variable` builds it, whatever kind of child the place is for.
+- Its own child again, which may now hold stand-ins itself.
+- In brackets that count as the variable inside them, and that hold more brackets, others from
+  further in that `same_node` finds the same as those.
+- What you ask for: a value that you substitute, or what a step of your rules builds.
+
+**Hints.** A pattern keeps its size, and the order of your node's children and hints mustn't depend
+on their spellings. A pattern may be given:
+
+- Hints that the package makes up for its own work. Each is a lower-case ASCII letter and then any
+  such letters or digits, such as `v12`, and no two in a node are alike.
+- From `readable`, the new spellings that are described above.
+- From a step, the hints that it inherits, and these may repeat. Your node needn't keep a repeat,
+  but mustn't panic at one. The step tries them on a copy, and if they don't all stay, the later
+  variable gets a made-up hint. So `fn x => fn x => x` may be merged into `fn x v0 => v0`.
+
+**Positions.** Besides those of real variables, a node's children are given positions whose `depth`
+is at most 2, and whose `index` is less than the number of calls that the node makes of `child`,
+`enter` and `leave`, or else at most 1. So if you store an index in a `u8`, a list can have at most
+256 items, even with no variable in it.
+
+**If a step builds something that your traversal changes,** such as a double negation, that change
+waits until `rewrite` puts the term back together, after its last step. Until then the rules see it
+as it was built, and `steps` and `is_finished` are about that. So the term that you get is in your
+normal form, but a rule may match it again. Rewrite until a call takes 0 steps, or add a rule that
+makes the change. If your traversal panics at what a step builds, such as a type in an expression's
+place, so does `rewrite`.
 
 ## Cost
 
@@ -253,10 +292,20 @@ from the top.
   0.6 s, and 10,000 about 12 s.
 - A hole's list is searched for each variable that uses it, which only shows if it has thousands of
   spellings.
+- Brackets that count as a variable each keep a copy of the node inside them, without its children.
+  Where they lie directly inside one another, they also keep one of each different kind below. So
+  1,000 around a node of 10,000 children take about 400 MB, and so do 4,000 in a row that
+  `same_node` can all tell apart.
 - The limit counts steps, and not size. A rule that repeats a hole can double the term at each step.
 
-`match_rule` reads only the top node if the rule fails there. Otherwise it takes a copy of the whole
-term apart, in about 0.8 s for a million nodes.
+`match_rule` reads only the top node if the rule fails there, unless both that node and the rule's
+have one child and no binder. It could then be brackets that count as a variable, so the call copies
+the chain of such nodes below it, and the node that ends the chain, without its children. That's
+about 0.1 ms for each 1,000 nodes. If the chain is over 10,000 long, it copies the whole term, in
+about 0.1 s for a million nodes.
+
+If the rule doesn't fail at the top, `match_rule` takes a copy of the whole term apart, in about
+0.8 s for a million nodes.
 
 ## What's proved
 
@@ -281,7 +330,7 @@ accepts it.
   spelled alike, and a written one keeps its spelling. That holds for terms that are shown together
   too, and whatever your respelling function returns.
 - In a readable term, only a written free name or a wildcard is ever spelled as one of your reserved
-  words.
+  words, and no fresh name is ever spelled as the wildcard.
 - `readable` fails if a term isn't locally closed. Otherwise it can only fail with
   `:repeated_offer`, and only if you gave it a respelling function.
 - `bind_names` binds each written name to the nearest binder of its spelling, unless that's the
@@ -323,6 +372,7 @@ binders are around it. Finding that out in your own tree isn't proved.
 - Renaming never spells a variable like an outer one that's used in its scope, or like another in
   its pattern, unless one of the two is a wildcard.
 - A bound variable is spelled as the wildcard exactly when that's its hint and it isn't used.
+- A fresh name is never spelled as the wildcard.
 - Any other hint is kept unless it's reserved or would clash, and a wildcard clashes with nothing.
 
 ## What's only tested
@@ -342,6 +392,10 @@ alone cover:
   That includes that no step captures a variable or lets one escape, that a rule matches just when
   its holes can be filled, what each spelling means, the order of steps, the hints, that a finished
   term has no match left, and which rules are refused.
+- Trees that keep rules of their own, and brackets that count as a variable. That includes that
+  equality is right on them, that rewriting by no rules returns the term, that matching leaves it as
+  it was, and that they're given no more than they have to accept. The proofs' tree accepts anything,
+  and has no node with just one child.
 - Saving variables and patterns, and children that are `Frozen` or in a `Map`.
 
 ## Checking your tree
@@ -379,5 +433,6 @@ Nor does anything find these:
 - It keeps a child's change only if the new child is a variable, which is all that the check tries.
 - `same_node` ignores a difference that matters, such as which placeholder a `Map` has for a key.
 - `set_variable` drops something else that the node holds.
+- The tree refuses or changes something that it has to accept, but that the check doesn't try.
 
 A node that hands over itself, in place of its child, runs out of stack, even in `check_tree`.

@@ -56,7 +56,7 @@ pub trait Syntax: Owned + Copy {
 
   // Hands each of this node's children and patterns to the visitor, which may change them. Hand
   // over each exactly once, in an order that depends only on the node's shape. `check_tree` tests
-  // that.
+  // that. README.md says which children and hints a node has to accept.
   map_children(edit self, edit visitor: any Visitor<Self>) uses nothing
 
   // Compares two nodes apart from their children. Both come with placeholders for their children
