@@ -50,16 +50,12 @@ fn unpack<T: Syntax>(take whole: T) -> Unpacked<T> {
     if spare is none and sights is [:child(none)] { spare = (copy dismantler, heads.size) }
 
     blank = dismantler.next_node() else panic("a node was pending")
-    heads.push(
-      Frozen.of(
-        if variable is some(found) {
-          :variable(found, blank)
-        } else {
-          :node(Shell { blank, shape: dismantler.shape })
-        }
-      )
-    )
+    head: Head<T> = match variable {
+      some(found) => :variable(found, blank)
+      none => :node(Shell { blank, shape: dismantler.shape })
+    }
 
+    heads.push(Frozen.of(head))
     all_sights.push(sights)
   }
 

@@ -11,7 +11,7 @@ type Framer<T: Syntax> {
   heads: List<Frozen<Head<T>>>,
   at: Size,
   spare: Dismantler<T>,
-  // The frames of the wrappers that lie directly inside the current one, one of each kind.
+  // The innermost of each kind, among the wrappers that lie directly inside the current one.
   inside: List<Frozen<Head<T>>> = [],
 }
 
