@@ -41,6 +41,17 @@ test opened {
   "f(^0.0 x)", "y"                     => "f(y x)"
 }
 
+test "a telescope is opened last binder first" {
+  telescope = parse("pi(Type() [A: A [x: P(A x) [h: Q(A x h)]]])").bind_names()
+  :node(_, [_, :scope(_, [_, :scope(_, [_, :scope(_, [:child(body)])])])]) =
+    telescope else panic("not a telescope")
+
+  var supply = Supply.new()
+  (a, x, h) = (supply.fresh("A"), supply.fresh("x"), supply.fresh("h"))
+  expect "{body.open([h]).open([x]).open([a])}" == "Q(A#1 x#2 h#3)"
+  expect "{body.open([a]).open([x]).open([h])}" == "Q(h#3 x#2 A#1)"
+}
+
 test "opening refuses names that closing couldn't undo" {
   expect opened("f(^0.0 [y: x#1])", "x#1") fails :not_fresh(Name { spelling: "x", serial: 1 })
   expect opened("f(^0.0 ^0.2)", "a b a") fails :repeated(Name { spelling: "a", serial: 0 })

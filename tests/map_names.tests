@@ -128,3 +128,15 @@ test "both variables survive if they'd inherit one hint" {
   expect outcome.term is :lambda(types, _) and types.values() == ["Int", "Bool"]
   expect is_same(outcome.term, converted("x:Int v0:Bool", "v0"))
 }
+
+test "a made-up hint passes over one that the node has" {
+  merge = Rule.new(
+    function("a:Int", function("b:Int c:Int", name("B"))),
+    function("a:Int b:Int c:Int", name("B")),
+    [Hole("B", ["a", "b", "c"])],
+  )
+
+  term = function("x:Int", function("x:Int v0:Int", :add(name("x"), name("v0")))).bind_names()
+  merged = function("x:Int v1:Int v0:Int", :add(name("v1"), name("v0"))).bind_names()
+  expect is_finished_as(term.rewrite([merge], 9), merged, 1)
+}

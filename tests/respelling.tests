@@ -40,6 +40,13 @@ test "fresh names are respelled in the order of their terms" {
   expect names.map(name => readable.spellings[name]) == ["n", "n'", "n''"]
 }
 
+fn aliases(_hint: Str, number: Int) -> Text { "t{number}" }
+
+test "a function may ignore its hint" {
+  term = parse("fn([a b c: f(^0.0 ^0.1 ^0.2 a c t2)])")
+  expect "{term.readable(respell: aliases).tree}" == "fn([t1 b t3: f(t1 b t3 a c t2)])"
+}
+
 pub fn always_v(_hint: Str, _number: Int) -> Text { "v" }
 
 fn shown_with_v(value: Str, named: Str) -> Text {

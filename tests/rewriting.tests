@@ -102,6 +102,11 @@ test "a listed variable keeps its line, and a given term brings its own" {
   expect rewritten([inlining()], "let(a@1 [v: f(v@2 b@3)])") == finished("f(a@1 b@3)", 1)
 }
 
+test "a node that a rule builds holds what it held in the rule" {
+  twice = rule("A", "twice(A)", "let(A@6 [t: mul(t@7 c@8)])")
+  expect rewritten([twice], "twice(a@1)") == finished("let(a@1 [t: mul(t@7 c@8)])", 1)
+}
+
 test "a given term is used only where the right side doesn't bind its spelling" {
   unroll = rule("A B[x]", "let(A [x: B])", "f([y: B [x: B]])", [("x", "g(A)")])
   expect rewritten([unroll], "let(^0.0 [v: h(v ^1.1)])")

@@ -1,6 +1,6 @@
 // Converting and printing with one spelling named as the wildcard.
 
-import binders { Name, Syntax }
+import binders { Name, Pattern, Syntax }
 
 import ./model
 import ./readable { clashing_term, random_reserved }
@@ -113,6 +113,20 @@ test "a variable that a rule gives a wildcard's hint is respelled if it's used" 
   rule = stating.rule("B[x]", "fn([x: B])", "fn([x: seq(x B)])")
   rewritten = converted("fn([_: _])").rewrite([rule], limit: 1).term
   expect shown(rewritten) == "fn([_1: seq(_1 _)])"
+}
+
+test "a rule's _ inherits a hint like any other spelling" {
+  rule = stating.rule("A", "fn([_ _: A])", "g(fn([_ _: A]))")
+  outcome = converted("fn([y _: a])").rewrite([rule], limit: 1)
+  expect outcome.term == parse("g(fn([y y: a]))")
+  expect outcome.steps == 1 and not outcome.is_finished
+  expect shown(outcome.term) == "g(fn([y y1: a]))"
+}
+
+test "closing knows no wildcard" {
+  body = parse("f(_)").close(names("_"))
+  expect body == parse("f(^0.0)")
+  expect shown(:node("fn", [:scope(Pattern.of(names("_")), [:child(body)])])) == "fn([_1: f(_1)])"
 }
 
 // The wildcard is one of the spellings that these terms are full of. So it's also the hint of

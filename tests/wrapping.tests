@@ -1,7 +1,7 @@
 // Rules on a tree whose brackets count as the variable that's inside them, and then hand over
 // nothing. `check_tree` accepts that, so it has to work.
 
-import binders { Hole, Name, Pattern, Rule, Syntax, Variable, Visitor }
+import binders { Hole, Name, Pattern, Position, Rule, Syntax, Variable, Visitor }
 
 type Wrapping =
   | variable(Variable)
@@ -91,4 +91,19 @@ test "brackets become a variable once what's inside them is one" {
   // The inner y isn't a part any more, so only the last rule matches.
   first_step = Rule.new(zero, y, [])
   expect Wrapping.brackets(:brackets(zero)).rewrite(rules + [first_step], 9).term == :number(2)
+}
+
+test "brackets go with a variable that's replaced, and stay on one that's renamed" {
+  (v, z) = (Name("v"), Name("z"))
+  term = Wrapping.negate(:brackets(:variable(:free(v))))
+  body = term.close([v])
+  expect body == :negate(:brackets(:variable(:bound(Position { depth: 0, index: 0 }))))
+  expect body.open([z]) == :negate(:brackets(:variable(:free(z))))
+
+  sum = Wrapping.add(y, y)
+  expect term.substitute(v, sum) == :negate(sum)
+  expect body.instantiate([sum]) == :negate(sum)
+
+  rule = Rule.new(Wrapping.add(a, zero), :negate(:brackets(a)), [Hole("A")])
+  expect Wrapping.add(sum, zero).rewrite([rule], 9).term == :negate(sum)
 }
