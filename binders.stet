@@ -10,7 +10,8 @@ import json { Json }
 
 import ./src/spellings
 
-part src/walk, src/queries, src/supply, src/binding, src/substitution, src/equality
+part src/nodes, src/mistakes, src/walk
+part src/queries, src/supply, src/binding, src/substitution, src/equality
 part src/named, src/readable, src/checking
 part src/unpacked, src/wrappers, src/rules, src/matching, src/rewriting, src/inheriting
 part src/sample, src/meaning, src/laws, proofs/lemmas, proofs/readable, proofs/rules

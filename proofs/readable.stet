@@ -303,7 +303,7 @@ spec fn Choice.surrounds(
 // where it's mentioned, and the survey would have shown that as a clash.
 proof fn is_printed(
   term: Sample,
-  stamped: Sample,
+  surveyed: Sample,
   tree: Sample,
   survey: Survey,
   chosen: Choice,
@@ -314,17 +314,17 @@ proof fn is_printed(
   sizes: [Int],
   wildcard: Text?,
 ) {
-  require chosen.avoids_clashes(survey, wildcard), term.is_like(stamped), count >= 0
+  require chosen.avoids_clashes(survey, wildcard), term.is_like(surveyed), count >= 0
   require sizes.size == scopes.size
     and every level, pattern in scopes { sizes[level] == pattern.hints.size }
   require term.is_scoped(sizes)
-  require survey.has_noted(stamped, time, count, firsts),
-    chosen.has_spelled(stamped, tree, count, firsts)
-  require chosen.surrounds(survey, scopes, firsts, time, time + stamped.duration(), count)
+  require survey.has_noted(surveyed, time, count, firsts),
+    chosen.has_spelled(surveyed, tree, count, firsts)
+  require chosen.surrounds(survey, scopes, firsts, time, time + surveyed.duration(), count)
 
   claim term.is_printed_as(tree, scopes, chosen.free, wildcard)
 
-  if (term, stamped, tree) is (:pair(a, b), :pair(c, d), :pair(e, f)) {
+  if (term, surveyed, tree) is (:pair(a, b), :pair(c, d), :pair(e, f)) {
     is_printed(a, c, e, survey, chosen, time, count, firsts, scopes, sizes, wildcard)
     is_printed(
       b,
@@ -341,7 +341,7 @@ proof fn is_printed(
     )
   }
 
-  if (term, stamped, tree) is (:binder(_, a), :binder(_, b), :binder(pattern, c)) {
+  if (term, surveyed, tree) is (:binder(_, a), :binder(_, b), :binder(pattern, c)) {
     size = pattern.hints.size
     is_printed(
       a,
@@ -361,26 +361,26 @@ proof fn is_printed(
 
 proof fn all_are_printed<T: Syntax>(
   terms: [T],
-  stamped: [T],
+  surveyed: [T],
   trees: [T],
   survey: Survey,
   chosen: Choice,
   wildcard: Text?,
 ) {
-  require survey.has_surveyed_all(terms, stamped), survey.error is none
-  require chosen.avoids_clashes(survey, wildcard), chosen.has_spelled_all(stamped, trees)
+  require survey.has_surveyed_all(terms, surveyed), survey.error is none
+  require chosen.avoids_clashes(survey, wildcard), chosen.has_spelled_all(surveyed, trees)
 
   claim every at, term in terms {
     term.sample().is_printed_as(trees[at].sample(), [], chosen.free, wildcard)
   } by {
     is_printed(
       terms[at].sample(),
-      stamped[at].sample(),
+      surveyed[at].sample(),
       trees[at].sample(),
       survey,
       chosen,
-      1 + total_duration(stamped[..at]),
-      total_bound(stamped[..at]),
+      1 + total_duration(surveyed[..at]),
+      total_bound(surveyed[..at]),
       [],
       [],
       [],

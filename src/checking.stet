@@ -2,38 +2,6 @@
 
 part of binders
 
-// What `check_tree` can find wrong with a tree's functions.
-pub type Mistake =
-  | child_twice
-  | pattern_twice
-  | child_change_dropped
-  | pattern_change_dropped
-  // What a node hands over, or in which order, changes from one call to the next.
-  | unsteady
-  | wrong_from_variable
-  | wrong_set_variable
-  | variable_has_child
-  | left_too_many
-  | left_too_few
-
-Mistake is Shown {
-  fn text(self) -> Text {
-    match self {
-      :child_twice => "map_children handed over a child twice"
-      :pattern_twice => "map_children handed over a pattern twice"
-      :child_change_dropped => "map_children dropped a change to a child"
-      :pattern_change_dropped => "map_children dropped a change to a pattern"
-      :unsteady => "map_children changed what it hands over between two calls, as it does if it "
-        + "reorders its children, or hands over a child and also a part of that child"
-      :wrong_from_variable => "as_variable didn't return what from_variable was given"
-      :wrong_set_variable => "as_variable didn't return what set_variable was given"
-      :variable_has_child => variable_has_child
-      :left_too_many => left_too_many
-      :left_too_few => left_too_few
-    }
-  }
-}
-
 // Tries your tree's functions on each node of this term, and fails at the first mistake. It's for
 // your tests. It can't see a child or a pattern that `map_children` never hands over.
 pub fn Syntax.check_tree(self) fails Mistake {
@@ -223,7 +191,7 @@ Marker<T: Syntax> is Visitor<T> {
         :bound(Position { depth, index: @marks.size })
       }
       // These only ever replace positions.
-      :names => :free(Name { spelling: stamp(@marks.size), serial: 1 })
+      :names => :free(Name { spelling: made_up_spelling(@marks.size), serial: 1 })
     }
 
     @found.push(:child(found))
@@ -236,7 +204,7 @@ Marker<T: Syntax> is Visitor<T> {
     @found.push(:enter(pattern))
     for edit hint in pattern.hints {
       number = 2 * @hint_count
-      hint = stamp(if hint == stamp(number) { number + 1 } else { number })
+      hint = made_up_spelling(if hint == made_up_spelling(number) { number + 1 } else { number })
       @hint_count += 1
     }
 

@@ -48,8 +48,8 @@ fn without_repeats(patterns: [Pattern], taken: Set<Text>, within: Extent) -> Lis
     if within is :pattern { seen = Set() }
     for edit hint in pattern.hints {
       if seen.add(hint) { continue }
-      while taken.has(stamp(number)) { number += 1 }
-      hint = stamp(number)
+      while taken.has(made_up_spelling(number)) { number += 1 }
+      hint = made_up_spelling(number)
       number += 1
     }
   }

@@ -89,13 +89,13 @@ pub fn readable_together<T: Syntax>(
     fail :repeated_offer(hint)
   }
 
-  spec stamped = trees
+  spec surveyed = trees
   respell_all(edit trees, chosen)
   proof if are_samples(old terms) {
-    all_are_printed(old terms, stamped, trees, survey, chosen, wildcard)
+    all_are_printed(old terms, surveyed, trees, survey, chosen, wildcard)
   }
 
-  proof if are_samples(old terms) { all_avoid(stamped, trees, chosen, reserved, wildcard) }
+  proof if are_samples(old terms) { all_avoid(surveyed, trees, chosen, reserved, wildcard) }
   Readable { tree: trees, spellings: chosen.free }
 }
 
@@ -195,11 +195,9 @@ fn Numbering.find(self, position: Position) -> Size? {
   if position.index < scope.count { scope.first + position.index } else { none }
 }
 
-// A stamp stands in place of each hint between the two walks. A pattern that's handed over twice
-// would get two sets of spellings and have room for one, and its stamps give that away.
-const pattern_not_kept = "map_children handed over a pattern twice, or dropped a change to it"
-
-// The first walk, which notes when each variable is in scope and when it's mentioned.
+// The first walk, which notes when each variable is in scope and when it's mentioned. It leaves a
+// made-up spelling in place of each hint. A pattern that's handed over twice would get two sets of
+// spellings and have room for one, and the second walk can tell that from those.
 type Survey {
   // The free variables count as declared at time 0, by one pattern around everything.
   time: Size = 1,
@@ -231,7 +229,7 @@ Survey is Pass {
 
     @numbering.enter(pattern)
     for edit slot in pattern.hints {
-      hint = replace(edit slot, stamp(@bound.size))
+      hint = replace(edit slot, made_up_spelling(@bound.size))
       @bound.push(spellings.Usage { hint, start: @time, end: @time + 1, mentions: [@time] })
     }
 
@@ -284,7 +282,7 @@ Respelling is Pass {
 
     for index, edit slot in pattern.hints {
       number = @numbering.count + index
-      if slot != stamp(number) { panic(pattern_not_kept) }
+      if slot != made_up_spelling(number) { panic(pattern_not_kept) }
       slot = copy @chosen.bound[number]
     }
 

@@ -178,26 +178,3 @@ fn Unpacked.pack(self) -> T {
 
   packer.children.remove(0)
 }
-
-// Puts a node's children and hints back. The next of each is the last in its list.
-type Packer<T: Syntax> {
-  children: List<T> = [],
-  patterns: List<Pattern> = [],
-  hint_count: Size = 0,
-}
-
-Packer<T: Syntax> is Visitor<T> {
-  fn child(edit self, edit term: T) { term = @children.pop() else panic("{Mistake.unsteady}") }
-
-  fn enter(edit self, edit pattern: Pattern) {
-    // A pattern that's handed over twice would be left with placeholders for its hints.
-    for hint in pattern.hints {
-      if hint != stamp(@hint_count) { panic(pattern_not_kept) }
-      @hint_count += 1
-    }
-
-    pattern = @patterns.pop() else panic("{Mistake.unsteady}")
-  }
-
-  fn leave(edit self) {}
-}

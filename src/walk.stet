@@ -37,9 +37,6 @@ type Walker<T, P> {
 }
 
 // Unbalanced scopes would silently give variables the wrong binders, so they panic.
-const left_too_many = "map_children left a binder that it hadn't entered"
-const left_too_few = "map_children didn't leave a binder that it entered"
-
 Walker<T: Syntax, P: Pass<T>> is Visitor<T> {
   // allow(may-not-terminate): `map_children` only hands over parts of a node, and trees are finite.
   fn child(edit self, edit term: T) {
@@ -75,20 +72,4 @@ Walker<T: Syntax, P: Pass<T>> is Visitor<T> {
     @depth -= 1
     @entered -= 1
   }
-}
-
-// A variable's node is replaced whole, so a child of it would be skipped or lost in silence.
-fn check_is_leaf<T: Syntax>(edit variable: T) {
-  var visitor = ExpectingNothing {}
-  variable.map_children(edit visitor)
-}
-
-const variable_has_child = "map_children reported a child or a binder for a variable"
-
-type ExpectingNothing {}
-
-ExpectingNothing is Visitor {
-  fn child(edit self, edit _term: T) { panic(variable_has_child) }
-  fn enter(edit self, edit _pattern: Pattern) { panic(variable_has_child) }
-  fn leave(edit self) { panic(left_too_many) }
 }
