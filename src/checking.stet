@@ -73,7 +73,7 @@ fn check_node<T: Syntax>(take whole: T) -> List<T> fails Mistake {
 
   var node = whole
   sights = look_at(edit node)
-  check_scopes(sights)
+  if scope_mistake(sights) is some(mistake) { fail mistake }
 
   var marker = check_marks_stay(edit node, sights, :positions)
 
@@ -139,22 +139,9 @@ fn first_difference(a: [Sight], b: [Sight]) -> Size? {
   none
 }
 
-fn check_scopes(sights: [Sight]) fails Mistake {
-  var entered = 0
-  for sight in sights {
-    match sight {
-      :child(_) => {}
-      :enter(_) => entered += 1
-      :leave if entered == 0 => fail :left_too_many
-      :leave => entered -= 1
-    }
-  }
-
-  if entered > 0 { fail :left_too_few }
-}
-
-// One thing that a node handed over. All that shows of a child is which variable it is, if any.
-type Sight = child(Variable?) | enter(Pattern) | leave
+// The check has to see its marks, so it notes which variable a child is, if any, and a whole
+// pattern.
+type Sight = Report<Variable?, Pattern>
 
 fn look_at<T: Syntax>(edit node: T) -> List<Sight> {
   var onlooker = Onlooker<T> {}

@@ -9,7 +9,7 @@ pub fn Syntax.is_alpha_equal(self, other: Self) -> Bool {
 
   // A traversal can't walk two trees side by side, so this takes a copy of each apart.
   var left = Dismantler<Self> { pending: [self] }, right = Dismantler<Self> { pending: [other] }
-  while left.next_node() is some(a) and right.next_node() is some(b) {
+  while left.next_blank() is some(a) and right.next_blank() is some(b) {
     invariant if @is_sample() {
       left.pending.size == right.pending.size
         and @sample().is_like(other.sample()) == are_alike(left.pending, right.pending)

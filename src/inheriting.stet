@@ -27,14 +27,12 @@ fn Shell.fit_hints(self, edit parts: List<Unpacked<T>>) {
 // Tries the patterns on a copy of the node, and looks to see that they stayed.
 fn Shell.can_hold(self, patterns: [Pattern]) -> Bool {
   var node = copy @blank
-  var packer = Packer {
-    children: List.filled_by(@shape.count(report => report is :child), at => placeholder<T>(at)),
-    patterns: patterns.reversed(),
-  }
+  var packer = Packer { children: placeholder_children<T>(@shape), patterns: patterns.reversed() }
+  packer.fill(edit node)
 
-  node.map_children(edit packer)
-  look_at(edit node).filter_map(sight => if sight is :enter(kept) { kept } else { none })
-    == patterns
+  var dismantler = Dismantler<T> {}
+  dismantler.make_blank(edit node)
+  dismantler.patterns() == patterns
 }
 
 // Where a hint mustn't be repeated.

@@ -28,15 +28,15 @@ fn Template.fails_at_top(self, edit term: T) -> Bool {
   :node(shell) = head else return not is_variable
   if is_variable { return true }
 
-  sights = look_at(edit term)
-  if sights is not [:child(_)] {
-    return not head.is_like(unpack(cut_below(edit term, 0, sights)).head.value)
+  shape = shape_of(edit term)
+  if shape is not [:child(_)] {
+    return not head.is_like(unpack(cut_below(edit term, 0, shape)).head.value)
   }
 
   // It may be a wrapper, so only a copy can be given a placeholder.
-  if shell.shape != [:child] { return true }
+  if shell.shape is not [:child(_)] { return true }
   var dismantler = Dismantler<T> { pending: [] }, top = stump_of(edit term)
-  dismantler.hollow(edit top)
+  dismantler.make_blank(edit top)
   not shell.blank.same_node(top)
 }
 

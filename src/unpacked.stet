@@ -24,7 +24,7 @@ type Head<T: Syntax> =
 // A node without its children and hints. `blank` has placeholders for them, as `same_node` expects.
 type Shell<T: Syntax> {
   blank: T,
-  shape: List<Report>,
+  shape: Shape,
   // A wrapper's blank is a variable, and hands over nothing. It takes this version, around a node
   // like its own child, to put a child back.
   wrapper: T? = none,
@@ -40,23 +40,24 @@ fn Unpacked.new(take head: Head<T>, take parts: List<Unpacked<T>> = []) -> Unpac
 // allow(may-not-terminate): `map_children` only hands over parts of a node, and trees are finite.
 fn unpack<T: Syntax>(take whole: T) -> Unpacked<T> {
   var dismantler = Dismantler<T> { pending: [whole] }
-  var heads = List<Frozen<Head<T>>>(), all_sights = List<List<Sight>>()
+  var heads = List<Frozen<Head<T>>>(), all_patterns = List<List<Pattern>>()
 
   // A copy of what's left from the first node that may be a wrapper, and that node's number.
   var spare: (Dismantler<T>, Size)? = none
   while edit dismantler.pending.last() is some(next) {
     variable = next.as_variable()
-    sights = if variable is none { look_at(edit next) } else { [] }
-    if spare is none and sights is [:child(none)] { spare = (copy dismantler, heads.size) }
+    if spare is none and variable is none and may_be_wrapper(edit next) {
+      spare = (copy dismantler, heads.size)
+    }
 
-    blank = dismantler.next_node() else panic("a node was pending")
+    blank = dismantler.next_blank() else panic("a node was pending")
     head: Head<T> = match variable {
       some(found) => :variable(found, blank)
       none => :node(Shell { blank, shape: dismantler.shape })
     }
 
     heads.push(Frozen.of(head))
-    all_sights.push(sights)
+    all_patterns.push(dismantler.patterns())
   }
 
   if take spare is some((rest, at)) and heads[at..].any(head => head.is_wrapper()) {
@@ -66,14 +67,15 @@ fn unpack<T: Syntax>(take whole: T) -> Unpacked<T> {
   // The last child was taken apart first, so this meets a node's children in order, and then it.
   var done = List<Unpacked<T>>()
   no_parts = Frozen.of(List<Unpacked<T>>())
-  while heads.pop() is some(head) and all_sights.pop() is some(sights) {
-    if sights.is_empty() {
-      done.push(Unpacked { head, parts: no_parts })
-      continue
+  while heads.pop() is some(head) and all_patterns.pop() is some(patterns) {
+    parts = if head is :node(shell) and not shell.shape.is_empty() {
+      children = done.split_off(done.size - shell.shape.count(report => report is :child(_)))
+      Frozen.of(arranged(shell.shape, children, patterns))
+    } else {
+      no_parts
     }
 
-    children = done.split_off(done.size - sights.count(sight => sight is :child(_)))
-    done.push(Unpacked { head, parts: Frozen.of(arranged(children, sights)) })
+    done.push(Unpacked { head, parts })
   }
 
   done[0]
@@ -81,18 +83,23 @@ fn unpack<T: Syntax>(take whole: T) -> Unpacked<T> {
 
 // Puts a node's children under its binders.
 fn arranged<T: Syntax>(
+  shape: Shape,
   take children: List<Unpacked<T>>,
-  take sights: List<Sight>,
+  take patterns: List<Pattern>,
 ) -> List<Unpacked<T>> {
-  var parts = List<Unpacked<T>>(), rest = children
-  rest.reverse()
+  var parts = List<Unpacked<T>>(), later_children = children, later_patterns = patterns
+  later_children.reverse()
+  later_patterns.reverse()
 
   // Each binder that has been entered and not yet left, and how many parts came before it.
   var entered = List<(Pattern, Size)>()
-  for sight in take sights {
-    match take sight {
-      :child(_) => parts.push(rest.pop() else panic("each sight of a child has its child"))
-      :enter(pattern) => entered.push((pattern, parts.size))
+  for report in shape {
+    match report {
+      :child(_) => parts.push(later_children.pop() else panic("each child was taken out"))
+      :enter(_) => {
+        pattern = later_patterns.pop() else panic("each pattern was taken out")
+        entered.push((pattern, parts.size))
+      }
       :leave => {
         (pattern, start) = entered.pop() else panic(left_too_many)
         in_scope = parts.split_off(start)
@@ -169,8 +176,7 @@ fn Unpacked.pack(self) -> T {
       :binder(pattern) => packer.patterns.push(pattern)
       :node(shell) => {
         var node = shell.frame()
-        packer.hint_count = 0
-        node.map_children(edit packer)
+        packer.fill(edit node)
         packer.children.push(node)
       }
     }

@@ -5,6 +5,25 @@
 
 part of binders
 
+// Whether the node, which isn't a variable, hands over nothing but one child that isn't one either.
+fn may_be_wrapper<T: Syntax>(edit node: T) -> Bool {
+  var glance = Glance<T> {}
+  node.map_children(edit glance)
+  glance.calls == 1 and glance.starts_with_node
+}
+
+type Glance<T> { calls: Size = 0, starts_with_node: Bool = false }
+
+Glance<T: Syntax> is Visitor<T> {
+  fn child(edit self, edit term: T) {
+    if @calls == 0 { @starts_with_node = term.as_variable() is none }
+    @calls += 1
+  }
+
+  fn enter(edit self, edit _pattern: Pattern) { @calls += 1 }
+  fn leave(edit self) { @calls += 1 }
+}
+
 // Takes a spare copy of a term apart, once its wrappers are known, to give each its frame. `heads`
 // are in the order that a Dismantler meets them, and `at` is the next.
 type Framer<T: Syntax> {
@@ -33,7 +52,7 @@ Framer<T: Syntax> is Visitor<T> {
     @at += 1
     if not @heads[at].is_wrapper() {
       @inside.clear()
-      return @spare.hollow(edit term)
+      return @spare.make_blank(edit term)
     }
 
     term.map_children(edit self)
@@ -58,18 +77,18 @@ const longest_followed = 10_000
 fn stump_of<T: Syntax>(edit term: T) -> T {
   var chain = Chain<T> {}
   chain.child(edit term)
-  if chain.end is some(sights) { cut_below(edit term, chain.length, sights) } else { copy term }
+  if chain.end is some(shape) { cut_below(edit term, chain.length, shape) } else { copy term }
 }
 
 // Follows nodes that have just one child. `end` is what the node after them hands over.
-type Chain<T> { length: Size = 0, end: List<Sight>? = none }
+type Chain<T> { length: Size = 0, end: Shape? = none }
 
 Chain<T: Syntax> is Visitor<T> {
   // allow(may-not-terminate): it stops at `longest_followed`.
   fn child(edit self, edit term: T) {
-    sights = look_at(edit term)
-    if sights is not [:child(_)] {
-      @end = sights
+    shape = shape_of(edit term)
+    if shape is not [:child(_)] {
+      @end = shape
     } else if @length < longest_followed {
       @length += 1
       term.map_children(edit self)
@@ -80,11 +99,10 @@ Chain<T: Syntax> is Visitor<T> {
   fn leave(edit self) {}
 }
 
-// Copies a term with placeholders for the children of the node that's `levels` down, and that hands
-// over `sights`. Those children aren't read, and are then put back.
-fn cut_below<T: Syntax>(edit term: T, levels: Size, sights: [Sight]) -> T {
-  others = List.filled_by(sights.count(sight => sight is :child(_)), at => placeholder<T>(at))
-  var swapper = Swapper { others, levels }
+// Copies a term with placeholders for the children of the node that's `levels` down, and that has
+// this shape. Those children aren't read, and are then put back.
+fn cut_below<T: Syntax>(edit term: T, levels: Size, shape: Shape) -> T {
+  var swapper = Swapper { others: placeholder_children<T>(shape), levels }
   term.map_children(edit swapper)
   cut = copy term
   swapper.count = 0
