@@ -13,7 +13,7 @@ import ./src/spellings
 part src/nodes, src/mistakes, src/walk
 part src/queries, src/supply, src/binding, src/substitution, src/equality
 part src/named, src/readable, src/checking
-part src/unpacked, src/wrappers, src/rules, src/matching, src/rewriting, src/inheriting
+part src/shells, src/unpacked, src/rules, src/matching, src/rewriting, src/inheriting
 part src/sample, src/meaning, src/laws, proofs/lemmas, proofs/readable, proofs/rules
 
 // The name of a free variable. Its serial is 0 if a person wrote it, and otherwise tells it apart

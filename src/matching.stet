@@ -21,23 +21,12 @@ pub fn Syntax.match_rule(edit self, rule: Rule<Self>) -> Map<Name, Self>? {
   by_hole
 }
 
-// Whether the term's top node rules out a match. This only reads below a node with one child.
+// Whether the term's top node rules out a match.
 fn Template.fails_at_top(self, edit term: T) -> Bool {
   :fixed(head, _) = self else return false
   is_variable = term.as_variable() is not none
   :node(shell) = head else return not is_variable
-  if is_variable { return true }
-
-  shape = shape_of(edit term)
-  if shape is not [:child(_)] {
-    return not head.is_like(unpack(cut_below(edit term, 0, shape)).head.value)
-  }
-
-  // It may be a wrapper, so only a copy can be given a placeholder.
-  if shell.shape is not [:child(_)] { return true }
-  var dismantler = Dismantler<T> { pending: [] }, top = stump_of(edit term)
-  dismantler.make_blank(edit top)
-  not shell.blank.same_node(top)
+  is_variable or not shell.is_like_top_of(edit term)
 }
 
 // What a hole took, as it is in the matched part, and the place where it did.

@@ -21,53 +21,48 @@ type Head<T: Syntax> =
   // One of a node's binders, whose parts are what's in its scope. It isn't a term.
   | binder(Pattern)
 
-// A node without its children and hints. `blank` has placeholders for them, as `same_node` expects.
-type Shell<T: Syntax> {
-  blank: T,
-  shape: Shape,
-  // A wrapper's blank is a variable, and hands over nothing. It takes this version, around a node
-  // like its own child, to put a child back.
-  wrapper: T? = none,
-}
-
-// A copy of the node that's ready to be given its children.
-fn Shell.frame(self) -> T { @wrapper else @blank }
-
 fn Unpacked.new(take head: Head<T>, take parts: List<Unpacked<T>> = []) -> Unpacked<T> {
   Unpacked { head: Frozen.of(head), parts: Frozen.of(parts) }
 }
 
+fn unpack<T: Syntax>(take whole: T) -> Unpacked<T> { assembled(pieces_of(whole)) }
+
+// One node of a term, and the patterns that were taken out of it.
+type Piece<T: Syntax> { head: Frozen<Head<T>>, patterns: List<Pattern> }
+
+// Lists a term's nodes, each before its children, and those from last to first.
 // allow(may-not-terminate): `map_children` only hands over parts of a node, and trees are finite.
-fn unpack<T: Syntax>(take whole: T) -> Unpacked<T> {
-  var dismantler = Dismantler<T> { pending: [whole] }
-  var heads = List<Frozen<Head<T>>>(), all_patterns = List<List<Pattern>>()
-
-  // A copy of what's left from the first node that may be a wrapper, and that node's number.
-  var spare: (Dismantler<T>, Size)? = none
-  while edit dismantler.pending.last() is some(next) {
-    variable = next.as_variable()
-    if spare is none and variable is none and may_be_wrapper(edit next) {
-      spare = (copy dismantler, heads.size)
+fn pieces_of<T: Syntax>(take whole: T) -> List<Piece<T>> {
+  var dismantler = Dismantler<T> { pending: [whole] }, pieces = List<Piece<T>>()
+  var spare: Spare<T>? = none
+  while not dismantler.pending.is_empty() {
+    if spare is none {
+      spare = spare_if_needed(edit dismantler.pending, pieces.size)
     }
 
-    blank = dismantler.next_blank() else panic("a node was pending")
-    head: Head<T> = match variable {
-      some(found) => :variable(found, blank)
-      none => :node(Shell { blank, shape: dismantler.shape })
-    }
-
-    heads.push(Frozen.of(head))
-    all_patterns.push(dismantler.patterns())
+    pieces.push(dismantler.next_piece())
   }
 
-  if take spare is some((rest, at)) and heads[at..].any(head => head.is_wrapper()) {
-    heads = Framer { heads, at, spare: rest }.framed()
+  if take spare is some(kept) { with_frames(pieces, kept) } else { pieces }
+}
+
+fn Dismantler.next_piece<T: Syntax>(edit self) -> Piece<T> {
+  var node = @pending.pop() else panic("a node is pending")
+  variable = node.as_variable()
+  @make_blank(edit node)
+  head: Head<T> = match variable {
+    some(found) => :variable(found, node)
+    none => :node(Shell { blank: node, shape: @shape })
   }
 
-  // The last child was taken apart first, so this meets a node's children in order, and then it.
-  var done = List<Unpacked<T>>()
+  Piece { head: Frozen.of(head), patterns: @patterns() }
+}
+
+// Starting from the last piece, this meets a node's children in order, and then the node.
+fn assembled<T: Syntax>(take pieces: List<Piece<T>>) -> Unpacked<T> {
+  var rest = pieces, done = List<Unpacked<T>>()
   no_parts = Frozen.of(List<Unpacked<T>>())
-  while heads.pop() is some(head) and all_patterns.pop() is some(patterns) {
+  while rest.pop() is some(Piece { head, patterns }) {
     parts = if head is :node(shell) and not shell.shape.is_empty() {
       children = done.split_off(done.size - shell.shape.count(report => report is :child(_)))
       Frozen.of(arranged(shell.shape, children, patterns))
@@ -124,10 +119,6 @@ fn Head.is_like(self, other: Head<T>) -> Bool {
   }
 }
 
-fn Head.is_wrapper(self) -> Bool {
-  self is :node(shell) and shell.blank.as_variable() is not none
-}
-
 fn Head.as_variable(self) -> Variable? {
   if self is :variable(variable, _) { variable } else { none }
 }
@@ -175,7 +166,7 @@ fn Unpacked.pack(self) -> T {
       :variable(variable, node) => packer.children.push(with_variable(node, variable))
       :binder(pattern) => packer.patterns.push(pattern)
       :node(shell) => {
-        var node = shell.frame()
+        var node = shell.node_to_fill()
         packer.fill(edit node)
         packer.children.push(node)
       }

@@ -132,6 +132,18 @@ test "a traversal with unbalanced scopes stops, and says why" {
   expect why_it_stops(operation, :binder(pattern, :only_leaves)).contains("that it hadn't entered")
 }
 
+test "matching stops at unbalanced scopes in the top node, even if the rule fails there" {
+  sim.allow_panics(1)
+  (term, words) = each(
+    (Faulty.never_leaves(Pattern { hints: ["x"] }), "didn't leave a binder"),
+    (Faulty.only_leaves, "hadn't entered"),
+  )
+
+  rule = Rule.new(Faulty.apply(variable("f"), variable("a")), variable("a"), [])
+  _ = tasks.isolated(() => (copy term).match_rule(rule)) catch _ {}
+  expect runtime.last_stop()?.message is some(why) and why.contains(words)
+}
+
 test "every operation stops at a variable that reports a child or a binder" {
   sim.allow_panics(1)
   x = Variable.free(Name("x"))
