@@ -5,7 +5,9 @@ part of binders
 pub data Rewritten<T> {
   term: T,
   steps: Size,
-  // Whether no rule matches anywhere in the term. Otherwise the limit stopped it.
+  // Whether no rule matches anywhere in what the steps built. Otherwise the limit stopped it. If
+  // your `map_children` then changes that, as by cancelling a double negation, a rule may still
+  // match `term`.
   is_finished: Bool,
 }
 
@@ -48,14 +50,10 @@ fn Rewriter.rewrite(edit self, take whole: Unpacked<T>) -> Unpacked<T> {
     }
 
     depth = visit.depth
-    var term = visit.rebuilt().unwrapped()
-
-    // A variable and its wrappers are one part, so only the outermost of them tries the rules.
-    is_hidden = term.head is :variable(_, _)
-      and around.last() is some(parent)
-      and parent.term.head.is_wrapper()
-    if not @is_stopped and not is_hidden { @step(edit term) }
-    if term.is_settled or @is_stopped or is_hidden {
+    var term = visit.rebuilt()
+    if not @is_stopped { @step(edit term) }
+    absorb_wrappers(edit term, edit around)
+    if term.is_settled or @is_stopped {
       visit = around.pop() else return term
       visit.done.push(term)
     } else {
@@ -64,13 +62,16 @@ fn Rewriter.rewrite(edit self, take whole: Unpacked<T>) -> Unpacked<T> {
   }
 }
 
-// A wrapper becomes a variable when its child does.
-fn Unpacked.unwrapped(take self) -> Unpacked<T> {
-  if @head.is_wrapper() and @parts.value is [inner] and inner.head is :variable(variable, _) {
-    return Unpacked.new(:variable(variable, @pack()))
+// If a step has left a variable in a wrapper, such as a pair of brackets, the two are now one
+// variable. It's a new part, on which the rules are still to be tried.
+fn absorb_wrappers<T: Syntax>(edit term: Unpacked<T>, edit around: List<Visit<T>>) {
+  while term.head is :variable(variable, _)
+      and around.last() is some(parent)
+      and parent.term.head.is_wrapper() {
+    wrapped = Unpacked { head: parent.term.head, parts: Frozen.of([term].list()) }
+    term = Unpacked.new(:variable(variable, wrapped.pack()))
+    _ = around.pop()
   }
-
-  self
 }
 
 // Takes a term whose parts are settled. It replaces it by the earliest rule that matches, or else
