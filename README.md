@@ -312,7 +312,7 @@ If the rule doesn't fail at the top, `match_rule` takes a copy of the whole term
 These are about the calls that return. It isn't proved that a call never panics, or that it ends.
 
 **Of whole terms,** at any depth and with patterns of any size. The proofs run the package's real
-code on a tree of its own (src/sample.stet), whose nodes are variables that hold something more,
+code on a tree of its own (src/claims/sample.stet), whose nodes are variables that hold something more,
 leaves, pairs, and binders of one child. They don't cover your own tree, even if `check_tree`
 accepts it.
 

@@ -3,8 +3,9 @@
 
 part of binders
 
-// Any tree can be written in this form, with a chain of pairs for a node's children. Each Int
-// stands for whatever else a node holds, such as its operator or its source location.
+// A chain of pairs stands for a node's children, and each Int for whatever else a node holds, such
+// as its operator or its source location. Nothing here stands for brackets that count as a
+// variable, or for a tree that keeps rules of its own, so those are only tested.
 type Sample = variable(Variable, Int) | leaf(Int) | pair(Sample, Sample) | binder(Pattern, Sample)
 
 Sample is Syntax {

@@ -174,12 +174,3 @@ fn respell_then_read(
 fn offer_from(hint: Str, number: Int, offers: Map<(Text, Int), Text>) -> Text {
   offers.get((hint, number)) else ""
 }
-
-spec fn Sample.has_no_fresh_names(self) -> Bool {
-  match self {
-    :variable(:free(name), _) => name.serial == 0
-    :variable(:bound(_), _) | :leaf(_) => true
-    :pair(left, right) => left.has_no_fresh_names() and right.has_no_fresh_names()
-    :binder(_, body) => body.has_no_fresh_names()
-  }
-}
