@@ -15,7 +15,7 @@ part src/queries, src/supply, src/binding, src/substitution, src/equality
 part src/named, src/readable, src/checking
 part src/shells, src/unpacked, src/rules, src/matching, src/rewriting, src/inheriting
 part src/claims/terms, src/claims/printing, src/claims/holes
-part src/claims/sample, src/claims/laws
+part src/claims/sample, src/claims/sample_calls, src/claims/laws
 part proofs/terms, proofs/printing, proofs/holes
 
 // The name of a free variable. Its serial is 0 if a person wrote it, and otherwise tells it apart

@@ -1,10 +1,33 @@
-// Laws that callers rely on. These functions are only here for their claims, and to have the
-// generic operations proved for Sample.
+// Laws that callers rely on: of opening and closing, of substituting, and of printing. These
+// functions are only here for their claims, and to have their operations proved for Sample.
 
 part of binders
 
-// Opening with distinct names accepts a variable unless it's one of them, or is the binder's and
-// has no name. Whenever it accepts one, closing gives it back.
+// Closing undoes opening, whenever opening accepts the names.
+fn open_then_close_term(body: Sample, names: [Name]) -> Sample fails BindingError {
+  claim succeeds == body.meaning().can_open(names)
+  claim if succeeds { result == body }
+
+  reclosed = body.open(names).close(names)
+  proof closing_undoes_opening(body, 0, names)
+  proof meaning_decides_term(reclosed, body, 0)
+  reclosed
+}
+
+// Opening undoes closing, if the names are distinct.
+fn close_then_open_term(term: Sample, names: [Name]) -> Sample fails BindingError {
+  claim fails == not are_distinct(names)
+  claim if succeeds { result == term }
+
+  proof opening_undoes_closing(term, 0, names)
+  reopened = term.close(names).open(names)
+  proof meaning_decides_term(reopened, term, 0)
+  reopened
+}
+
+// The two laws above are only about Sample. These two are about the step that's taken at each
+// variable, so they hold in any tree, a user's included. Opening with distinct names accepts a
+// variable unless it's one of them, or is the binder's and has no name.
 fn open_then_close(variable: Variable, depth: Size, names: [Name]) -> Variable fails BindingError {
   spec is_refused = match variable {
     :free(name) => names.has(name)
@@ -17,33 +40,12 @@ fn open_then_close(variable: Variable, depth: Size, names: [Name]) -> Variable f
   closed(opened(variable, depth, names, distinct_places_of(names)), depth, places_of(names))
 }
 
-// Opening undoes closing too.
+// The other way round, for one variable. Unlike a whole `open`, this holds even if a name repeats.
 fn close_then_open(variable: Variable, depth: Size, names: [Name]) -> Variable fails BindingError {
   claim succeeds and result == variable
 
   places = places_of(names)
   opened(closed(variable, depth, places), depth, names, places)
-}
-
-// The same two laws, for whole terms.
-fn open_then_close_term(body: Sample, names: [Name]) -> Sample fails BindingError {
-  claim succeeds == body.meaning().can_open(names)
-  claim if succeeds { result == body }
-
-  reclosed = body.open(names).close(names)
-  proof closing_undoes_opening(body, 0, names)
-  proof meaning_decides_term(reclosed, body, 0)
-  reclosed
-}
-
-fn close_then_open_term(term: Sample, names: [Name]) -> Sample fails BindingError {
-  claim fails == not are_distinct(names)
-  claim if succeeds { result == term }
-
-  proof opening_undoes_closing(term, 0, names)
-  reopened = term.close(names).open(names)
-  proof meaning_decides_term(reopened, term, 0)
-  reopened
 }
 
 // Going under a binder as README.md says to never fails, and coming back gives the same binder.
@@ -56,48 +58,6 @@ fn reopen(pattern: Pattern, body: Sample, edit supply: Supply) -> Sample fails B
   supply.avoid(body.free_names())
   names = supply.fresh_names(pattern)
   :binder(Pattern.of(names), open_then_close_term(body, names))
-}
-
-// Each `sample_` function is the only call of its operation on a Sample. Without it, that
-// operation's claim would be about nothing.
-fn sample_has_free(term: Sample, name: Name) -> Bool {
-  claim result == term.meaning().refers_to(:free(name))
-
-  term.has_free(name)
-}
-
-fn sample_is_locally_closed(term: Sample) -> Bool {
-  claim result == term.is_scoped([])
-
-  term.is_locally_closed()
-}
-
-// Sample's functions are right, so the check has nothing to report.
-fn sample_check_tree(term: Sample) fails Mistake {
-  claim succeeds
-
-  term.check_tree()
-}
-
-fn sample_rule(left: Sample, right: Sample, holes: [Hole], given: Map<Text, Sample>) -> Rule<Sample>
-    fails RuleError {
-  claim if succeeds {
-    are_declared_once(holes) and every hole in holes { left.meaning().refers_to(:free(hole.name)) }
-  }
-
-  Rule.new(left, right, holes, given)
-}
-
-fn sample_match_rule(edit term: Sample, rule: Rule<Sample>) -> Map<Name, Sample>? {
-  claim term == old term
-
-  term.match_rule(rule)
-}
-
-fn sample_rewrite(term: Sample, rules: [Rule<Sample>], limit: Size) -> Rewritten<Sample> {
-  claim result.steps <= limit and (result.is_finished or result.steps == limit)
-
-  term.rewrite(rules, limit)
 }
 
 // Substituting loses no variable to a binder, and makes none up.
@@ -128,43 +88,22 @@ fn instantiate_captures_nothing(body: Sample, values: [Sample], index: Size) -> 
   body.instantiate(values)
 }
 
-fn sample_is_alpha_equal(a: Sample, b: Sample) -> Bool {
-  claim result == a.is_like(b)
-
-  a.is_alpha_equal(b)
-}
-
-fn sample_bind_names(tree: Sample, wildcard: Text?) -> Sample {
-  claim tree.binds_to(result, [], wildcard)
-
-  tree.bind_names(wildcard)
-}
-
 // Printing a term and reading it back gives the same term, apart from hints. A fresh free name
 // would come back as a written one, so this is for terms that have none.
-fn print_then_read(term: Sample, reserved: Set<Text>, wildcard: Text?) -> Sample
-    fails BindingError {
-  claim succeeds == term.is_scoped([])
-  claim if succeeds and term.has_no_fresh_names() { result.is_like(term) }
-
-  printed = term.readable(reserved, wildcard: wildcard)
-  Readable { tree, spellings: spelled } = printed
-  reread = tree.bind_names(wildcard)
-  proof if term.has_no_fresh_names() { reads_back(term, tree, reread, [], spelled, wildcard) }
-  reread
-}
-
-// The same, whatever a respelling function returns. A proof only covers the functions that the
-// package stores, and this table can stand for any.
-fn respell_then_read(
+//
+// That holds with or without a respelling function. A proof only covers the functions that the
+// package stores, and the table of `offers` can stand for any.
+fn print_then_read(
   term: Sample,
   reserved: Set<Text>,
-  offers: Map<(Text, Int), Text>,
+  offers: Map<(Text, Int), Text>?,
   wildcard: Text?,
 ) -> Sample fails BindingError {
+  claim if offers is none { succeeds == term.is_scoped([]) }
   claim if succeeds and term.has_no_fresh_names() { result.is_like(term) }
 
-  printed = term.readable(reserved, offer_from(_, _, offers), wildcard)
+  respell: Respell? = if offers is some(table) { offer_from(_, _, table) } else { none }
+  printed = term.readable(reserved, respell, wildcard)
   Readable { tree, spellings: spelled } = printed
   reread = tree.bind_names(wildcard)
   proof if term.has_no_fresh_names() { reads_back(term, tree, reread, [], spelled, wildcard) }
