@@ -103,9 +103,9 @@ Dismantler<T: Syntax> is Visitor<T> {
   }
 
   fn enter(edit self, edit pattern: Pattern) {
-    for edit slot in pattern.hints {
-      hint = replace(edit slot, placeholder_hint(@hints.size))
-      @hints.push(hint)
+    earlier = @hints.size
+    for at, edit hint in pattern.hints {
+      @hints.push(replace(edit hint, placeholder_hint(earlier + at)))
     }
 
     @shape.push(:enter(pattern.hints.size))
