@@ -377,7 +377,7 @@ binders are around it. Finding that out in your own tree isn't proved.
 
 ## What's only tested
 
-The tests compare the operations with slow, textbook versions (tests/model.tests). Their random
+The tests compare the operations with slow, textbook versions (tests/support/model.tests). Their random
 terms are full of shadowing, and have up to 100 nested binders and 80 variables in a pattern. They
 alone cover:
 
@@ -388,7 +388,7 @@ alone cover:
   error a failure gives.
 - That a variable takes your function's first usable offer, and that only a repeat fails the call.
 - That `check_tree` finds and names each mistake, and that it accepts other trees that are right.
-- Matching and rewriting as a whole, against tests/rule_model.tests, on small random rules and terms.
+- Matching and rewriting as a whole, against tests/support/rule_model.tests, on small random rules and terms.
   That includes that no step captures a variable or lets one escape, that a rule matches just when
   its holes can be filled, what each spelling means, the order of steps, the hints, that a finished
   term has no match left, and which rules are refused.

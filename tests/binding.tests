@@ -2,8 +2,8 @@ import binders {
   BindingError, Hole, Name, Pattern, Position, Rule, Supply, Syntax, Variable, Visitor,
 }
 
-import ./model
-import ./terms { names, parse }
+import ./support/model
+import ./support/notation { names, parse }
 
 fn closed(term: Str, over: Str) -> Text { "{parse(term).close(names(over))}" }
 

@@ -2,8 +2,8 @@ import random { Rng }
 
 import binders { Mistake, Name, Pattern, Position, Syntax, Variable, Visitor }
 
-import ./model
-import ./terms { parse }
+import ./support/model
+import ./support/notation { parse }
 
 // A tree whose first cases are right, and whose others each make one mistake.
 type Slipping =

@@ -1,7 +1,7 @@
 import binders { Syntax }
 
-import ./model
-import ./terms { parse }
+import ./support/model
+import ./support/notation { parse }
 
 // Compares two named terms.
 fn are_equal(a: Str, b: Str) -> Bool {

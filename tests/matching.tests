@@ -1,8 +1,8 @@
 import binders { Name, Syntax }
 
-import ./model
-import ./rule_model
-import ./stating { made, rule, term }
+import ./support/model
+import ./support/rule_model
+import ./support/rule_notation { made, rule, term }
 
 // Says what each hole took, in a rule whose right side doesn't matter.
 fn taken(holes: Str, left: Str, whole: Str) -> Text {

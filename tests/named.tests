@@ -1,7 +1,7 @@
 import binders { Syntax }
 
-import ./model
-import ./terms { parse }
+import ./support/model
+import ./support/notation { parse }
 
 fn bound(named: Str) -> Text { "{parse(named).bind_names()}" }
 

@@ -1,6 +1,6 @@
 import binders { Name, Syntax }
-import ./model
-import ./terms { names, parse }
+import ./support/model
+import ./support/notation { names, parse }
 
 test "free names are listed once each, in order, and hints aren't among them" {
   term = parse("let(b [x y: f(^0.0 a b a#1)] c)")
@@ -58,7 +58,7 @@ test "a position just past the last binder or variable points nowhere, at any si
     expect is_locally_closed("f([{pattern}: ^0.{size - 1}])")
     expect not is_locally_closed("f([{pattern}: ^0.{size}])")
     expect parse("f([{pattern}: ^0.{size}])").readable() fails :unbound(_)
-    expect is_locally_closed(terms.nested(size, "^{size - 1}.0"))
-    expect not is_locally_closed(terms.nested(size, "^{size}.0"))
+    expect is_locally_closed(notation.nested(size, "^{size - 1}.0"))
+    expect not is_locally_closed(notation.nested(size, "^{size}.0"))
   }
 }

@@ -2,8 +2,8 @@ import random
 
 import binders { Name, Position, Syntax }
 
-import ./model
-import ./terms { Part, Term, parse }
+import ./support/model
+import ./support/notation { Part, Term, parse }
 
 fn shown(term: Str) -> Text { "{parse(term).readable().tree}" }
 

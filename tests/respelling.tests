@@ -4,8 +4,8 @@ import random
 
 import binders { Name, Pattern, Readable, Supply, Syntax }
 
-import ./model
-import ./terms { Term, parse }
+import ./support/model
+import ./support/notation { Term, parse }
 
 pub fn primes(hint: Str, number: Int) -> Text { hint + "'".repeat(number) }
 

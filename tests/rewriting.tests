@@ -1,9 +1,9 @@
 import binders { Name, Rewritten, Rule, Syntax }
 
-import ./model
-import ./rule_model
-import ./stating { made, rule, term }
-import ./terms { Term }
+import ./support/model
+import ./support/rule_model
+import ./support/rule_notation { made, rule, term }
+import ./support/notation { Term }
 
 const ample = 1000
 

@@ -1,6 +1,6 @@
 import binders { Name, Position }
 
-import ./stating { rule }
+import ./support/rule_notation { rule }
 
 fn verdict(holes: Str, left: Str, right: Str, given: [(Text, Text)] = []) -> Text {
   _ = rule(holes, left, right, given) catch error { return "{error}" }

@@ -1,7 +1,7 @@
 import binders { Name, Pattern, Syntax }
 
-import ./model
-import ./terms { Term, parse }
+import ./support/model
+import ./support/notation { Term, parse }
 
 fn with_x_as(value: Str, term: Str) -> Text { "{parse(term).substitute(Name("x"), parse(value))}" }
 
@@ -36,9 +36,9 @@ test "a value keeps its own lines, and so does each position that's renumbered" 
 test "a position that points out of a value isn't captured, at any depth" {
   value = parse("g(^0.0 [a: ^0.0 ^1.0])")
   for depth in 0..300 {
-    expected = parse(terms.nested(depth, "g(^{depth}.0 [a: ^0.0 ^{depth + 1}.0])"))
-    expect parse(terms.nested(depth, "x")).substitute(Name("x"), value) == expected
-    expect parse(terms.nested(depth, "^{depth}.0")).instantiate([value]) == expected
+    expected = parse(notation.nested(depth, "g(^{depth}.0 [a: ^0.0 ^{depth + 1}.0])"))
+    expect parse(notation.nested(depth, "x")).substitute(Name("x"), value) == expected
+    expect parse(notation.nested(depth, "^{depth}.0")).instantiate([value]) == expected
   }
 }
 

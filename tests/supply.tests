@@ -1,6 +1,6 @@
 import binders { Name, Pattern, Supply, Syntax }
 
-import ./terms { names, parse }
+import ./support/notation { names, parse }
 
 test "fresh names keep their hints, and differ even if the hints don't" {
   var supply = Supply.new()

@@ -2,11 +2,11 @@
 
 import binders { Name, Pattern, Syntax }
 
-import ./model
+import ./support/model
 import ./readable { clashing_term, random_reserved }
 import ./respelling { always_v, erratic, primes, spellings_in, together }
-import ./stating
-import ./terms { Term, names, parse }
+import ./support/rule_notation
+import ./support/notation { Term, names, parse }
 
 fn converted(named: Str) -> Term { parse(named).bind_names(wildcard: "_") }
 
@@ -110,13 +110,13 @@ test "a fresh free name never prints as the wildcard" {
 }
 
 test "a variable that a rule gives a wildcard's hint is respelled if it's used" {
-  rule = stating.rule("B[x]", "fn([x: B])", "fn([x: seq(x B)])")
+  rule = rule_notation.rule("B[x]", "fn([x: B])", "fn([x: seq(x B)])")
   rewritten = converted("fn([_: _])").rewrite([rule], limit: 1).term
   expect shown(rewritten) == "fn([_1: seq(_1 _)])"
 }
 
 test "a rule's _ inherits a hint like any other spelling" {
-  rule = stating.rule("A", "fn([_ _: A])", "g(fn([_ _: A]))")
+  rule = rule_notation.rule("A", "fn([_ _: A])", "g(fn([_ _: A]))")
   outcome = converted("fn([y _: a])").rewrite([rule], limit: 1)
   expect outcome.term == parse("g(fn([y y: a]))")
   expect outcome.steps == 1 and not outcome.is_finished

@@ -5,7 +5,7 @@ import random { Rng }
 
 import binders { Hole, Name, Pattern, Rewritten, Rule, Syntax, Variable, Visitor }
 
-import ./model
+import ../support/model
 
 // The first two are brackets, which count as the variable inside them.
 type Kind = round | square | negate | list | lambda | pair | leaf

@@ -9,7 +9,7 @@ import random { Rng }
 import binders { Hole, Name, Pattern, Position, Rewritten, Variable }
 
 import ./model
-import ./terms { Part, Term }
+import ./notation { Part, Term }
 
 // A rule's terms, which are nameless.
 pub data Stated { left: Term, right: Term, holes: List<Hole>, given: Map<Text, Term> }

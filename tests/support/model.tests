@@ -8,7 +8,7 @@ import random { Rng }
 
 import binders { Name, Pattern, Position, Variable }
 
-import ./terms { Part, Term }
+import ./notation { Part, Term }
 
 // The patterns around a place in a term, outermost first.
 pub type Scopes = List<Pattern>

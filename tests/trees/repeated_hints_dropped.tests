@@ -4,9 +4,9 @@ import random { Rng }
 
 import binders { Name, Pattern, Rule, Syntax, Variable, Visitor }
 
-import ./model
-import ./rule_model { Stated }
-import ./terms { Part, Term, parse }
+import ../support/model
+import ../support/rule_model { Stated }
+import ../support/notation { Part, Term, parse }
 
 // It drops a hint that's already in the same pattern, or if the node is a `g`, in the same node.
 // The node then loses its label too, as a Map would lose what it has for that key.

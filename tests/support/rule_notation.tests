@@ -1,4 +1,4 @@
-// A notation for rules, whose terms are named ones in the notation of terms.tests.
+// A notation for rules, whose terms are named ones as notation.tests writes them.
 //
 //   A  P[x,y]              the holes, one of which lists two spellings
 
@@ -6,7 +6,7 @@ import binders { Hole, Rule }
 
 import ./model
 import ./rule_model { Stated }
-import ./terms { Term, parse }
+import ./notation { Term, parse }
 
 pub fn term(text: Str) -> Term { model.nameless(parse(text)) }
 

@@ -5,7 +5,7 @@ import random { Rng }
 
 import binders { Hole, Name, Pattern, Position, Rule, Syntax, Variable, Visitor }
 
-import ./model
+import ../support/model
 
 type Keyed =
   | variable(Variable)
