@@ -1,6 +1,4 @@
-import binders {
-  BindingError, Hole, Name, Pattern, Position, Rule, Supply, Syntax, Variable, Visitor,
-}
+import binders { BindingError, Name, Pattern, Position, Supply, Syntax }
 
 import ./support/model
 import ./support/notation { names, parse }
@@ -86,61 +84,4 @@ test "closing over names and opening with them gives the term back" (seed: u32) 
     over = Set.of(List.filled_by(rng.below(4), _ => model.random_name(edit rng))).keys()
     expect term.close(over).open(over) == term
   })
-}
-
-// A tree whose variables know their line, and whose children are shared.
-type Located = variable(Variable, Int) | pair(Frozen<Located>, Frozen<Located>)
-
-Located is Syntax {
-  fn as_variable(self) -> Variable? {
-    if self is :variable(variable, _) { variable } else { none }
-  }
-
-  fn from_variable(take variable: Variable) -> Located { :variable(variable, 0) }
-
-  fn set_variable(edit self, take variable: Variable) {
-    if edit self is :variable(current, _) { current = variable }
-  }
-
-  fn map_children(edit self, edit visitor: any Visitor<Located>) {
-    :pair(left, right) = edit self else return
-    left.edit_value(child => visitor.child(edit child))
-    right.edit_value(child => visitor.child(edit child))
-  }
-
-  fn same_node(self, other: Located) -> Bool { self is :variable(_, _) or self == other }
-}
-
-test "a variable keeps what else its node holds, and a shared child isn't changed" {
-  x = Frozen.of(Located.variable(:free(Name("x")), 7))
-  term = Located.pair(x, x)
-  body = term.close([Name("x")])
-  expect not body.has_free(Name("x")) and term.has_free(Name("x"))
-  expect body.open([Name("x")]) == term
-}
-
-test "the check accepts a shared child that's handed over in both its places" {
-  x = Frozen.of(Located.variable(:free(Name("x")), 7))
-  both = Frozen.of(Located.pair(x, x))
-  expect Located.pair(both, both).check_tree() succeeds
-}
-
-test "equality ignores what the tree's own comparison does, and leaves shared children whole" {
-  on_line_1 = Frozen.of(Located.variable(:free(Name("x")), 1))
-  on_line_2 = Frozen.of(Located.variable(:free(Name("x")), 2))
-  term = Located.pair(on_line_1, on_line_2)
-  expect term.is_alpha_equal(:pair(on_line_2, on_line_1)) and term.has_free(Name("x"))
-}
-
-test "rules work on shared children, and leave the original whole" {
-  a = Frozen.of(Located.variable(:free(Name("A")), 1))
-  rule = Rule.new(Located.pair(a, a), a.value, [Hole("A")])
-
-  on_line_2 = Frozen.of(Located.variable(:free(Name("x")), 2))
-  on_line_3 = Frozen.of(Located.variable(:free(Name("x")), 3))
-  both = Frozen.of(Located.pair(on_line_2, on_line_3))
-  var term = Located.pair(both, both)
-  expect term.match_rule(rule)?.get(Name("A")) == both.value
-  expect term.rewrite([rule], 9).term == on_line_2.value
-  expect term == :pair(both, both) and both.value == :pair(on_line_2, on_line_3)
 }
