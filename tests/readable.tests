@@ -1,9 +1,8 @@
-import random
-
 import binders { Name, Position, Syntax }
 
 import ./support/model
 import ./support/notation { Part, Term, parse }
+import ./support/printing { clashing_term, expect_reads_back, random_reserved }
 
 fn shown(term: Str) -> Text { "{parse(term).readable().tree}" }
 
@@ -41,15 +40,6 @@ test "a position that has no binder can't be spelled" {
   expect shown("f([x: [y: ^1.1]])") fails :unbound(Position { depth: 1, index: 1 })
 }
 
-// With its hints shuffled, a term is full of binders that would capture if they were printed so.
-pub fn clashing_term(edit rng: random.Rng) -> Term {
-  model.map_hints(model.random_nameless(edit rng), _ => model.random_spelling(edit rng))
-}
-
-pub fn random_reserved(edit rng: random.Rng) -> Set<Text> {
-  Set.of(List.filled_by(rng.below(3), _ => model.random_spelling(edit rng)))
-}
-
 test "reading a readable term back gives every variable its old meaning" (seed: u32) {
   model.for_many(seed, (edit rng) => {
     term = clashing_term(edit rng)
@@ -58,13 +48,7 @@ test "reading a readable term back gives every variable its old meaning" (seed: 
     free = model.free_names(term)
     expect Set.of(free.map(name => readable.spellings[name])).size == free.size
     expect free.all(name => name.serial > 0 or readable.spellings[name] == name.spelling)
-
-    expected = model.map_variables(term, (variable, _) => match variable {
-      :free(name) => :free(Name(readable.spellings[name]))
-      :bound(_) => variable
-    })
-
-    expect model.without_hints(model.nameless(readable.tree)) == model.without_hints(expected)
+    expect_reads_back(readable, term)
   })
 }
 

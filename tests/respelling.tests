@@ -1,13 +1,12 @@
 // Renaming with a respelling function of the user's own.
 
-import random
-
 import binders { Name, Pattern, Readable, Supply, Syntax }
 
 import ./support/model
 import ./support/notation { Term, parse }
-
-pub fn primes(hint: Str, number: Int) -> Text { hint + "'".repeat(number) }
+import ./support/printing {
+  always_v, erratic, expect_reads_back, primes, random_reserved, spellings_in, together,
+}
 
 fn with_g_as(value: Str, named: Str) -> Term {
   parse(named).bind_names().substitute(Name("g"), parse(value))
@@ -47,8 +46,6 @@ test "a function may ignore its hint" {
   expect "{term.readable(respell: aliases).tree}" == "fn([t1 b t3: f(t1 b t3 a c t2)])"
 }
 
-pub fn always_v(_hint: Str, _number: Int) -> Text { "v" }
-
 fn shown_with_v(value: Str, named: Str) -> Text {
   "{with_g_as(value, named).readable(respell: always_v).tree}"
 }
@@ -66,24 +63,6 @@ test "an offer that an earlier variable took counts toward a repeat" {
   expect parse("f(x x#1 x#2)").readable(respell: stutter) fails :repeated_offer("x")
 }
 
-// Offers what's most likely to go wrong: other hints, what's offered for other hints, an empty
-// text, and the placeholders that renaming uses. The smaller `variety` is, the sooner it repeats.
-pub fn erratic(hint: Str, number: Int, seed: u32, variety: Int) -> Text {
-  var rng = random.new(Int(seed) + 1000 * number + hint.bytes.sum(byte => Int(byte)))
-  match rng.below(8) {
-    0 => model.random_spelling(edit rng)
-    1 => hint.repeat(rng.below(2))
-    else => "v{rng.below(variety)}"
-  }
-}
-
-// The spelling of each variable: the free ones as they first occur, and then the bound ones.
-pub fn spellings_in(readable: Readable<List<Term>>, free: [Name]) -> List<Text> {
-  free.map(name => readable.spellings[name]) + model.hints(together(readable.tree))
-}
-
-pub fn together(all: [Term]) -> Term { :node("", all.map(term => :child(term))) }
-
 test "whoever gives way takes the first usable offer, and keeps its meaning" (seed: u32) {
   model.for_many(seed, (edit rng) => {
     all = List.filled_by(rng.below(4), _ => {
@@ -91,7 +70,7 @@ test "whoever gives way takes the first usable offer, and keeps its meaning" (se
       model.map_hints(term, _ => model.random_spelling(edit rng))
     })
 
-    reserved = Set.of(List.filled_by(rng.below(3), _ => model.random_spelling(edit rng)))
+    reserved = random_reserved(edit rng)
     variety = 10.pow(rng.below(4))
     respell = if rng.chance(0.2) { primes(_, _) } else { erratic(_, _, seed, variety) }
 
@@ -115,12 +94,7 @@ test "whoever gives way takes the first usable offer, and keeps its meaning" (se
     readable = binders.readable_together(all, reserved, respell)
     expect spellings_in(readable, free) == expected
 
-    meant = model.map_variables(whole, (variable, _) => match variable {
-      :free(name) => :free(Name(readable.spellings[name]))
-      :bound(_) => variable
-    })
-
-    expect model.without_hints(model.nameless(together(readable.tree)))
-      == model.without_hints(meant)
+    printed = Readable { tree: together(readable.tree), spellings: readable.spellings }
+    expect_reads_back(printed, whole)
   })
 }

@@ -3,10 +3,12 @@
 import binders { Name, Pattern, Syntax }
 
 import ./support/model
-import ./readable { clashing_term, random_reserved }
-import ./respelling { always_v, erratic, primes, spellings_in, together }
-import ./support/rule_notation
 import ./support/notation { Term, names, parse }
+import ./support/printing {
+  always_v, clashing_term, erratic, expect_reads_back, primes, random_reserved, spellings_in,
+  together,
+}
+import ./support/rule_notation
 
 fn converted(named: Str) -> Term { parse(named).bind_names(wildcard: "_") }
 
@@ -176,12 +178,6 @@ test "a term that's printed with a wildcard reads back with its old meaning" (se
     term = clashing_term(edit rng)
     wildcard = model.random_spelling(edit rng)
     printed = term.readable(random_reserved(edit rng), wildcard: wildcard)
-
-    meant = model.map_variables(term, (variable, _) => match variable {
-      :free(name) => :free(Name(printed.spellings[name]))
-      :bound(_) => variable
-    })
-
-    expect model.without_hints(model.nameless(printed.tree, wildcard)) == model.without_hints(meant)
+    expect_reads_back(printed, term, wildcard)
   })
 }
