@@ -3,6 +3,8 @@
 
 import binders { Hole, Name, Rule, RuleError, Syntax, Variable, Visitor }
 
+import ../tests/support/building { name, repeated }
+
 type Term = variable(Variable) | negate(Term) | square(Term) | add(Term, Term) | brackets(Term)
 
 Term is Syntax {
@@ -40,14 +42,6 @@ Term is Syntax {
   fn same_node(self, other: Term) -> Bool { self == other }
 }
 
-fn name(spelling: Str) -> Term { :variable(:free(Name(spelling))) }
-
-fn repeated(count: Int, take inner: Term, wrap: fn(take Term) -> Term) -> Term {
-  var term = inner
-  for _ in 0..count { term = wrap(term) }
-  term
-}
-
 fn check(title: Str, holds: fn() -> Bool fails RuleError) {
   start = Clock.monotonic()
   if not holds() { panic("a wrong answer") }
@@ -81,7 +75,7 @@ fn main() {
   check_chain("100,000 negations of brackets", 100_000, (take e) => :negate(:brackets(e)))
   check_chain("2,000 brackets", 2000, (take e) => :brackets(e))
 
-  var goal = Term.negate(:brackets(repeated(19, name("y"), (take e) => :add(copy e, e))))
+  var goal = Term.negate(:brackets(repeated(19, name<Term>("y"), (take e) => :add(copy e, e))))
   rules = [removing(:square(name("A"))), removing(:add(name("A"), name("zero")))]
   check("10,000 tries of each rule, at a short chain above a million nodes", () => {
     for _ in 0..10_000 {

@@ -5,23 +5,17 @@ import tasks
 import binders { Name, Pattern, Position, Supply, Syntax }
 
 import ../demo/expr { Expr }
-
-fn name(spelling: Str) -> Expr { :variable(:free(Name(spelling))) }
-
-fn position(depth: Size, index: Size) -> Expr { :variable(:bound(Position { depth, index })) }
+import ../tests/support/building { name, position, repeated }
 
 // Puts a term under this many binders of x.
 fn nested(depth: Size, take inner: Expr) -> Expr {
-  var term = inner
-  for _ in 0..depth { term = :function(Pattern { hints: ["x"] }, term) }
-  term
+  repeated(depth, inner, (take body) => :function(Pattern { hints: ["x"] }, body))
 }
 
 // A million nodes: a balanced sum, with a binder of x above each leaf.
 fn balanced(height: Size) -> Expr {
-  var term = Expr.function(Pattern { hints: ["x"] }, :add(name("x"), name("free")))
-  for _ in 0..height { term = :add(copy term, term) }
-  term
+  leaf = Expr.function(Pattern { hints: ["x"] }, :add(name("x"), name("free")))
+  repeated(height, leaf, (take half) => :add(copy half, half))
 }
 
 // Nested binders, whose variables are all used at the bottom.
@@ -76,7 +70,7 @@ fn exercise(title: Str, take parsed: Expr) {
 // The worst case for renaming: every binder has the same hint, and all but one have to give it up.
 fn exercise_clashes(depth: Size) {
   Console.print("{depth.with_commas()} nested binders of x")
-  uses = List.filled_by(depth, at => position(at, 0))
+  uses = List.filled_by(depth, at => position<Expr>(at, 0))
   term = nested(depth, :call(:number(0), uses))
 
   readable = timed("readable", () => term.readable())
@@ -101,8 +95,8 @@ fn exercise_wildcards(size: Size) {
   pattern = Pattern { hints: List.filled(size, "_") }
   check_prints_as_it_is("one pattern", :function(pattern, name("a")))
 
-  var parsed = name("a")
-  for _ in 0..size { parsed = :function(Pattern { hints: ["_", "_"] }, parsed) }
+  parsed =
+    repeated(size, name<Expr>("a"), (take body) => :function(Pattern { hints: ["_", "_"] }, body))
   check_prints_as_it_is("nested binders", parsed)
 
   // These are all used, so none of them can keep its hint.
@@ -115,7 +109,7 @@ fn exercise_wildcards(size: Size) {
 // Answers that depend on counting every binder, or every variable of a pattern.
 fn exercise_far_ends(size: Size) {
   Console.print("the far end of {size.with_commas()} binders or variables")
-  outside = position(0, 0)
+  outside = position<Expr>(0, 0)
   expected = nested(size, position(size, 0))
   check("substitute", () => nested(size, name("y")).substitute(Name("y"), outside) == expected)
   check("instantiate", () => expected.instantiate([outside]) == expected)
@@ -147,13 +141,13 @@ fn exercise_tables(size: Size) {
   Console.print("50,000 calls on a small term, with a table of {size.with_commas()}")
   words = List.filled_by(size, at => "constant_{at}")
   reserved = Set.of(words)
-  values = words.map(word => name(word))
-  definitions = Map.of(words, word => (Name(word), name("x")))
+  values = words.map(word => name<Expr>(word))
+  definitions = Map.of(words, word => (Name(word), name<Expr>("x")))
 
-  constant = name("constant_0")
+  constant = name<Expr>("constant_0")
   body = Expr.add(position(0, 0), constant)
   check_is_quick("instantiate", () => body.instantiate(values) == :add(constant, constant))
-  check_is_quick("substitute_all", () => constant.substitute_all(definitions) == name("x"))
+  check_is_quick("substitute_all", () => constant.substitute_all(definitions) == name<Expr>("x"))
 
   // The binder has to be respelled, so the search for a new spelling is timed too.
   term = nested(1, :add(position(0, 0), name("x")))

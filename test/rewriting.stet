@@ -5,9 +5,8 @@ import tasks
 import binders { Hole, Name, Pattern, Position, Rule, Syntax }
 
 import ../demo/expr { Expr }
+import ../tests/support/building { name, position, repeated }
 
-fn name(spelling: Str) -> Expr { :variable(:free(Name(spelling))) }
-fn position(depth: Size, index: Size = 0) -> Expr { :variable(:bound(Position { depth, index })) }
 fn call(callee: Str, take arguments: List<Expr>) -> Expr { :call(name(callee), arguments) }
 fn function(hint: Str, take body: Expr) -> Expr { :function(Pattern { hints: [hint] }, body) }
 fn plus_zero(take term: Expr) -> Expr { :add(term, :number(0)) }
@@ -37,12 +36,6 @@ fn merge_filters() -> Rule<Expr> {
 fn balanced(start: Int, count: Int, leaf: fn(Int) -> Expr) -> Expr {
   if count == 1 { return leaf(start) }
   :add(balanced(start, count / 2, leaf), balanced(start + count / 2, count - count / 2, leaf))
-}
-
-fn repeated(count: Int, take inner: Expr, wrap: fn(take Expr) -> Expr) -> Expr {
-  var term = inner
-  for _ in 0..count { term = wrap(term) }
-  term
 }
 
 fn check(title: Str, term: Expr, rules: [Rule<Expr>], steps: Size, expected: Expr) {
@@ -77,7 +70,7 @@ fn check_failing_at_top(take large: Expr, rules: [Rule<Expr>]) {
 
 fn main() {
   rules = [push_not(), merge_filters(), add_zero()]
-  y = name("y")
+  y = name<Expr>("y")
   check(
     "a million nodes, with 100,000 parts to rewrite",
     balanced(0, 400_000, at => if at % 4 == 0 { plus_zero(y) } else { y }),
@@ -91,11 +84,11 @@ fn main() {
     repeated(100_000, plus_zero(position(99_999)), (take body) => function("y", body)),
     rules,
     1,
-    repeated(100_000, position(99_999), (take body) => function("y", body)),
+    repeated(100_000, position<Expr>(99_999), (take body) => function("y", body)),
   )
 
   // The hole is checked, compared with its other place, and renumbered.
-  deep = repeated(100_000, position(100_000), (take body) => function("y", body))
+  deep = repeated(100_000, position<Expr>(100_000), (take body) => function("y", body))
   factor = Rule.new(
     Expr.add(function("x", name("P")), function("x", name("P"))),
     function("x", function("z", name("P"))),
@@ -109,7 +102,7 @@ fn main() {
     1,
     function(
       "y",
-      function("z", repeated(100_000, position(100_001), (take body) => function("y", body))),
+      function("z", repeated(100_000, position<Expr>(100_001), (take body) => function("y", body))),
     ),
   )
 
@@ -122,21 +115,21 @@ fn main() {
   )
 
   // These would be quadratic if a rule paid for what its holes take.
-  chain = repeated(100_000, name("z"), (take sum) => :add(sum, y))
+  chain = repeated(100_000, name<Expr>("z"), (take sum) => :add(sum, y))
   twice = Rule.new(Expr.add(name("A"), name("A")), Expr.number(2), [Hole("A")])
   check("a chain of 100,000, which two rules nearly match", chain, [add_zero(), twice], 0, chain)
   check(
     "50,000 steps that each carry over all that's below",
-    repeated(50_000, name("z"), (take sum) => :add(plus_zero(sum), y)),
+    repeated(50_000, name<Expr>("z"), (take sum) => :add(plus_zero(sum), y)),
     rules,
     50_000,
-    repeated(50_000, name("z"), (take sum) => :add(sum, y)),
+    repeated(50_000, name<Expr>("z"), (take sum) => :add(sum, y)),
   )
 
   check(
     "pushing a negation under each of 2,000 nested binders, which is quadratic",
     call("not", [
-      repeated(2000, position(1999), (take body) => call("all", [function("x", body)])),
+      repeated(2000, position<Expr>(1999), (take body) => call("all", [function("x", body)])),
     ]),
     rules,
     2000,

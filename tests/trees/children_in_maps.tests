@@ -5,6 +5,7 @@ import random { Rng }
 
 import binders { Hole, Name, Pattern, Position, Rule, Syntax, Variable, Visitor }
 
+import ../support/building { name }
 import ../support/model
 
 type Keyed =
@@ -42,23 +43,21 @@ Keyed is Syntax {
   fn same_node(self, other: Keyed) -> Bool { self == other }
 }
 
-fn variable(spelling: Str) -> Keyed { :variable(:free(Name(spelling))) }
-
 test "records differ if their fields have each other's values" {
-  a = Keyed.record(Map.of_pairs([("width", variable("x")), ("height", variable("y"))]))
-  b = Keyed.record(Map.of_pairs([("height", variable("x")), ("width", variable("y"))]))
+  a = Keyed.record(Map.of_pairs([("width", name("x")), ("height", name("y"))]))
+  b = Keyed.record(Map.of_pairs([("height", name("x")), ("width", name("y"))]))
   expect not a.is_alpha_equal(b)
 }
 
 test "the order of a record's fields matters unless they're handed over sorted" {
-  fields = Map<Text, Keyed>.of_pairs([("width", variable("x")), ("height", variable("y"))])
-  reordered = Map<Text, Keyed>.of_pairs([("height", variable("y")), ("width", variable("x"))])
+  fields = Map<Text, Keyed>.of_pairs([("width", name("x")), ("height", name("y"))])
+  reordered = Map<Text, Keyed>.of_pairs([("height", name("y")), ("width", name("x"))])
   expect not Keyed.record(fields).is_alpha_equal(:record(reordered))
   expect Keyed.sorted(fields).is_alpha_equal(:sorted(reordered))
 }
 
 test "the check accepts children and patterns that are in Maps" (seed: u32) {
-  fields = Map<Text, Keyed>.of_pairs([("width", variable("x")), ("height", variable("x"))])
+  fields = Map<Text, Keyed>.of_pairs([("width", name("x")), ("height", name("x"))])
   expect Keyed.record(fields).check_tree() succeeds
   expect Keyed.sorted(fields).check_tree() succeeds
 
@@ -69,8 +68,8 @@ test "the check accepts children and patterns that are in Maps" (seed: u32) {
 test "queries differ if they select from different tables" {
   users = ("users", Pattern { hints: ["name"] })
   orders = ("orders", Pattern { hints: ["total"] })
-  totals = Keyed.select(Map.of_pairs([users, orders]), variable("total")).bind_names()
-  names = Keyed.select(Map.of_pairs([orders, users]), variable("name")).bind_names()
+  totals = Keyed.select(Map.of_pairs([users, orders]), name("total")).bind_names()
+  names = Keyed.select(Map.of_pairs([orders, users]), name("name")).bind_names()
   expect not totals.is_alpha_equal(names)
 }
 
@@ -79,7 +78,7 @@ test "queries differ if they select from different tables" {
 fn random_keyed(edit shape: Rng, edit rng: Rng, height: Int) -> Keyed {
   if height <= 0 or shape.chance(0.3) {
     position = Position { depth: shape.below(3), index: shape.below(2) }
-    return if shape.chance(0.5) { :variable(:bound(position)) } else { variable("x") }
+    return if shape.chance(0.5) { :variable(:bound(position)) } else { name("x") }
   }
 
   count = shape.below(if shape.chance(0.1) { 30 } else { 4 })
@@ -142,8 +141,8 @@ fn with_binders(take body: Keyed) -> Keyed {
 }
 
 test "a hole takes the field that has its key, if fields are handed over sorted" {
-  left = Keyed.sorted(Map.of_pairs([("width", variable("W")), ("height", variable("H"))]))
-  rule = Rule.new(left, variable("W"), [Hole("W"), Hole("H")])
-  term = Keyed.sorted(Map.of_pairs([("height", variable("y")), ("width", variable("x"))]))
-  expect term.rewrite([rule], 9).term == variable("x")
+  left = Keyed.sorted(Map.of_pairs([("width", name("W")), ("height", name("H"))]))
+  rule = Rule.new(left, name<Keyed>("W"), [Hole("W"), Hole("H")])
+  term = Keyed.sorted(Map.of_pairs([("height", name("y")), ("width", name("x"))]))
+  expect term.rewrite([rule], 9).term == name<Keyed>("x")
 }

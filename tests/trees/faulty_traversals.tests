@@ -3,6 +3,8 @@ import runtime
 import sim
 import tasks
 
+import ../support/building { name }
+
 // A tree that describes itself wrongly in each way that the package can notice.
 type Faulty =
   | variable(Variable)
@@ -88,14 +90,14 @@ fn run(operation: Operation, term: Faulty) -> Faulty fails BindingError {
     :open => return term.open([other])
     :close => return term.close([other])
     :instantiate => return term.instantiate([])
-    :substitute => return term.substitute(other, variable("value"))
+    :substitute => return term.substitute(other, name("value"))
     :bind_names => return term.bind_names()
     :readable => return term.readable().tree
     :free_names => _ = term.free_names()
     :has_free => _ = term.has_free(other)
     :is_locally_closed => _ = term.is_locally_closed()
     :is_alpha_equal => _ = term.is_alpha_equal(term)
-    :new_rule => _ = Rule.new(variable("other"), term, []) catch _ {}
+    :new_rule => _ = Rule.new(name<Faulty>("other"), term, []) catch _ {}
     :match_rule => _ = (copy term).match_rule(any_to_value())
     :rewrite => return term.rewrite([other_to_value()], 1).term
   }
@@ -103,15 +105,13 @@ fn run(operation: Operation, term: Faulty) -> Faulty fails BindingError {
   term
 }
 
-fn variable(spelling: Str) -> Faulty { :variable(:free(Name(spelling))) }
-
 fn other_to_value() -> Rule<Faulty> {
-  Rule.new(variable("other"), variable("value"), []) catch _ { panic("the rule is a good one") }
+  Rule.new(name("other"), name("value"), []) catch _ { panic("the rule is a good one") }
 }
 
 // It matches at the top, so the rest of the term is read.
 fn any_to_value() -> Rule<Faulty> {
-  Rule.new(variable("A"), variable("value"), [Hole("A")]) catch _ { panic("it's a good rule") }
+  Rule.new(name("A"), name("value"), [Hole("A")]) catch _ { panic("it's a good rule") }
 }
 
 fn why_it_stops(operation: Operation, term: Faulty) -> Text {
@@ -139,7 +139,7 @@ test "matching stops at unbalanced scopes in the top node, even if the rule fail
     (Faulty.only_leaves, "hadn't entered"),
   )
 
-  rule = Rule.new(Faulty.apply(variable("f"), variable("a")), variable("a"), [])
+  rule = Rule.new(Faulty.apply(name("f"), name("a")), name<Faulty>("a"), [])
   _ = tasks.isolated(() => (copy term).match_rule(rule)) catch _ {}
   expect runtime.last_stop()?.message is some(why) and why.contains(words)
 }
@@ -147,20 +147,20 @@ test "matching stops at unbalanced scopes in the top node, even if the rule fail
 test "every operation stops at a variable that reports a child or a binder" {
   sim.allow_panics(1)
   x = Variable.free(Name("x"))
-  faulty = each(Faulty.typed(x, variable("A")), Faulty.declaring(x, Pattern { hints: ["y"] }))
+  faulty = each(Faulty.typed(x, name("A")), Faulty.declaring(x, Pattern { hints: ["y"] }))
   term = Faulty.binder(Pattern { hints: ["A"] }, faulty)
   expect why_it_stops(each(Operation.all), term).contains("a child or a binder for a variable")
 }
 
 test "renaming and rewriting stop at a pattern that's handed over twice, whether or not it clashes" {
   sim.allow_panics(1)
-  f = variable("f")
+  f = name<Faulty>("f")
   pattern = Pattern { hints: ["f"] }
-  term = Faulty.letrec(pattern, :apply(f, variable("g")), f).bind_names()
+  term = Faulty.letrec(pattern, :apply(f, name("g")), f).bind_names()
 
   // The other operations don't write hints, so they're right even so.
   own = Faulty.variable(:bound(Position { depth: 0, index: 0 }))
-  value = variable(each("f", "h"))
+  value = name<Faulty>(each("f", "h"))
   substituted = term.substitute(Name("g"), value)
   expect substituted == :letrec(pattern, :apply(own, value), own)
   expect why_it_stops(each(:readable, :rewrite), substituted)
@@ -169,7 +169,7 @@ test "renaming and rewriting stop at a pattern that's handed over twice, whether
 
 test "renaming and rewriting stop if a pattern's new spellings would be dropped" {
   sim.allow_panics(1)
-  term = Faulty.hands_over_a_copy(Pattern { hints: ["x"] }, variable("x"))
+  term = Faulty.hands_over_a_copy(Pattern { hints: ["x"] }, name("x"))
   expect why_it_stops(each(:readable, :rewrite), term).contains("dropped a change to it")
 }
 

@@ -2,6 +2,8 @@
 
 import binders { Name, Pattern, Rewritten, Rule, Syntax, Variable, Visitor }
 
+import ../support/building { name }
+
 type Identifier = Text where it.bytes.first() is some('a'..='z' | '_')
 type Lexed = variable(Variable) | lambda(Identifier, Lexed)
 
@@ -27,8 +29,6 @@ Lexed is Syntax {
   fn same_node(self, other: Lexed) -> Bool { self == other }
 }
 
-fn name(spelling: Str) -> Lexed { :variable(:free(Name(spelling))) }
-
 fn function(take parameter: Identifier, take body: Lexed) -> Lexed {
   Lexed.lambda(parameter, body).bind_names()
 }
@@ -44,7 +44,7 @@ test "functions can be matched and rewritten" {
   identity = function("x", name("x"))
   expect identity.rewrite([], 0).term == identity
 
-  rule = Rule.new(identity, name("c"), [])
+  rule = Rule.new(identity, name<Lexed>("c"), [])
   var other = function("y", name("y"))
   expect other.match_rule(rule) is not none
   expect function("z", other).rewrite([rule], 9)

@@ -2,6 +2,8 @@
 
 import binders { Hole, Name, Pattern, Rewritten, Rule, Syntax, Variable, Visitor }
 
+import ../support/building { name }
+
 type Mapped =
   | variable(Variable)
   | number(Int)
@@ -61,8 +63,6 @@ fn by_hint<V: Owned + Copy>(pattern: Pattern, values: [V]) -> Map<Text, V> {
   entries
 }
 
-fn name(spelling: Str) -> Mapped { :variable(:free(Name(spelling))) }
-
 // The parameters are written as in "x:Int y:Bool".
 fn function(parameters: Str, take body: Mapped) -> Mapped {
   var types = Map<Text, Text>()
@@ -88,7 +88,7 @@ test "a let keeps all of its definitions" {
   expect term.check_tree() succeeds
   expect is_finished_as(term.rewrite([], 0), term, 0)
 
-  add_zero = Rule.new(Mapped.add(name("A"), :number(0)), name("A"), [Hole("A")])
+  add_zero = Rule.new(Mapped.add(name("A"), :number(0)), name<Mapped>("A"), [Hole("A")])
   plus_z = Mapped.add(term, name("z"))
   expect is_finished_as(plus_z.rewrite([add_zero], 9), plus_z, 0)
 

@@ -5,6 +5,7 @@ import random { Rng }
 
 import binders { Hole, Name, Pattern, Rewritten, Rule, Syntax, Variable, Visitor }
 
+import ../support/building { name }
 import ../support/model
 
 // The first two are brackets, which count as the variable inside them.
@@ -47,8 +48,6 @@ Strict is Syntax {
 
   fn same_node(self, other: Strict) -> Bool { self == other }
 }
-
-fn name(spelling: Str) -> Strict { :variable(:free(Name(spelling))) }
 
 fn place_for(take child: Strict) -> Place {
   Place { accepts: if child is :node(kind, _) { kind } else { none }, child }
@@ -107,7 +106,7 @@ fn with_leaves_as_z(term: Strict, edit count: Size) -> Strict {
 }
 
 test "a step changes nothing around it" (seed: u32) {
-  rule = Rule.new(Strict.node(:leaf, []), name("z"), [])
+  rule = Rule.new(Strict.node(:leaf, []), name<Strict>("z"), [])
   model.for_many(seed, (edit rng) => {
     term = random_term(edit rng)
     var steps: Size = 0

@@ -74,7 +74,9 @@ fn visit_expression(edit child: Expression, edit visitor: any Visitor<Node>) {
   }
 }
 
+// An Expression isn't the Syntax, so building.name can't make one.
 fn name(spelling: Str) -> Expression { :variable(:free(Name(spelling))) }
+
 fn converted(take expression: Expression) -> Node { Node.expression(expression).bind_names() }
 
 fn function(take its_type: Type, take body: Expression) -> Expression {
