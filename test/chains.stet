@@ -1,9 +1,10 @@
 // Rules on long chains of nodes with one child, any of which could be brackets that count as a
 // variable. It checks each answer, and fails if one takes too long.
 
-import binders { Hole, Name, Rule, RuleError, Syntax, Variable, Visitor }
+import binders { Hole, Name, Rule, Syntax, Variable, Visitor }
 
 import ../tests/support/building { name, repeated }
+import ../tests/support/timing { check }
 
 type Term = variable(Variable) | negate(Term) | square(Term) | add(Term, Term) | brackets(Term)
 
@@ -42,21 +43,15 @@ Term is Syntax {
   fn same_node(self, other: Term) -> Bool { self == other }
 }
 
-fn check(title: Str, holds: fn() -> Bool fails RuleError) {
-  start = Clock.monotonic()
-  if not holds() { panic("a wrong answer") }
-  Console.print("{title}: {(Clock.monotonic() - start).ms()} ms")
-  if Clock.monotonic() - start > 30s { panic("it's too slow") }
-}
-
 fn removing(take left: Term) -> Rule<Term> { Rule.new(left, name("A"), [Hole("A")]) }
 
 // Matches and rewrites a chain whose only step is at the bottom.
 fn check_chain(title: Str, count: Int, wrap: fn(take Term) -> Term) {
   sum = Term.add(name("y"), name("z"))
-  var term = repeated(count, :add(sum, name("zero")), wrap), original = copy term
+  term = repeated(count, Term.add(sum, name("zero")), wrap)
   check("{title}, matched", () => {
-    term.match_rule(removing(:square(name("A")))) is none and term == original
+    var tried = copy term
+    tried.match_rule(removing(:square(name("A")))) is none and tried == term
   })
 
   check("{title}, rewritten", () => {
@@ -75,9 +70,10 @@ fn main() {
   check_chain("100,000 negations of brackets", 100_000, (take e) => :negate(:brackets(e)))
   check_chain("2,000 brackets", 2000, (take e) => :brackets(e))
 
-  var goal = Term.negate(:brackets(repeated(19, name<Term>("y"), (take e) => :add(copy e, e))))
+  large = Term.negate(:brackets(repeated(19, name<Term>("y"), (take e) => :add(copy e, e))))
   rules = [removing(:square(name("A"))), removing(:add(name("A"), name("zero")))]
   check("10,000 tries of each rule, at a short chain above a million nodes", () => {
+    var goal = copy large
     for _ in 0..10_000 {
       for rule in rules {
         if goal.match_rule(rule) is not none { return false }

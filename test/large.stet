@@ -1,11 +1,10 @@
 // Runs each operation on a large, a deep and a wide term, checks its answer, and logs its time.
 
-import tasks
-
 import binders { Name, Pattern, Position, Supply, Syntax }
 
 import ../demo/expr { Expr }
 import ../tests/support/building { name, position, repeated }
+import ../tests/support/timing { check, timed }
 
 // Puts a term under this many binders of x.
 fn nested(depth: Size, take inner: Expr) -> Expr {
@@ -29,17 +28,6 @@ fn deep(depth: Size) -> Expr {
 fn wide(size: Size) -> Expr {
   hints = List.filled_by(size, at => "x{at}")
   :function(Pattern { hints }, :call(name("free"), hints.map(hint => name(hint))))
-}
-
-fn timed<T>(title: Str, run: fn() -> T fails binders.BindingError) -> T {
-  start = Clock.monotonic()
-  answer = run()
-  Console.print("  {title}: {(Clock.monotonic() - start).ms()} ms")
-  answer
-}
-
-fn check(title: Str, holds: fn() -> Bool fails binders.BindingError) {
-  if not timed(title, holds) { panic("a wrong answer") }
 }
 
 fn passes_check(term: Expr) -> Bool {
@@ -82,12 +70,9 @@ fn exercise_clashes(depth: Size) {
 
 fn subscripted(hint: Str, number: Int) -> Text { "{hint}_{number}" }
 
-// Converts and prints a tree that should come back as it is, within half of the 10 s that's
-// allowed.
+// Converts and prints a tree that should come back as it is.
 fn check_prints_as_it_is(title: Str, parsed: Expr) {
-  start = Clock.monotonic()
-  check(title, () => parsed.bind_names(wildcard: "_").readable(wildcard: "_").tree == parsed)
-  if Clock.monotonic() - start > 5s { panic("{title} is too slow") }
+  check(title, 5s, () => parsed.bind_names(wildcard: "_").readable(wildcard: "_").tree == parsed)
 }
 
 fn exercise_wildcards(size: Size) {
@@ -122,16 +107,12 @@ fn exercise_far_ends(size: Size) {
 
 // Makes a small call many times, which should take a small part of its limit.
 fn check_is_quick(title: Str, call: concurrent fn() -> Bool fails binders.BindingError) {
-  check(title, () => {
-    tasks.isolated(limits: tasks.Limits { cpu: :total(5s) }, () => {
-      for _ in 0..50_000 {
-        if not call() { return false }
-      }
-
-      true
-    }) catch tasks.StopReport(_) {
-      panic("{title} is too slow")
+  check(title, 5s, () => {
+    for _ in 0..50_000 {
+      if not call() { return false }
     }
+
+    true
   })
 }
 
@@ -174,7 +155,9 @@ fn main() {
   check("check_tree", () => passes_check(nested(300_000, name("x"))))
 
   Console.print("opening each of 2,000 nested binders in turn, which is quadratic")
-  var supply = Supply.new()
   term = deep(2000).bind_names()
-  check("simplify", () => expr.simplify(term, edit supply).is_alpha_equal(term))
+  check("simplify", () => {
+    var supply = Supply.new()
+    expr.simplify(term, edit supply).is_alpha_equal(term)
+  })
 }

@@ -1,11 +1,10 @@
 // Rewrites large, deep and wide terms, checks each answer, and fails if one takes too long.
 
-import tasks
-
 import binders { Hole, Name, Pattern, Position, Rule, Syntax }
 
 import ../demo/expr { Expr }
 import ../tests/support/building { name, position, repeated }
+import ../tests/support/timing { check, timed }
 
 fn call(callee: Str, take arguments: List<Expr>) -> Expr { :call(name(callee), arguments) }
 fn function(hint: Str, take body: Expr) -> Expr { :function(Pattern { hints: [hint] }, body) }
@@ -38,40 +37,31 @@ fn balanced(start: Int, count: Int, leaf: fn(Int) -> Expr) -> Expr {
   :add(balanced(start, count / 2, leaf), balanced(start + count / 2, count - count / 2, leaf))
 }
 
-fn check(title: Str, term: Expr, rules: [Rule<Expr>], steps: Size, expected: Expr) {
-  start = Clock.monotonic()
-  outcome = tasks.isolated(
-    limits: tasks.Limits { cpu: :total(10s) },
-    () => term.rewrite(rules, steps),
-  ) catch tasks.StopReport(report) {
-    panic("{title}: {report}")
-  }
-
-  Console.print("{title}: {(Clock.monotonic() - start).ms()} ms")
+fn check_rewriting(title: Str, term: Expr, rules: [Rule<Expr>], steps: Size, expected: Expr) {
+  outcome = timed(title, 10s, () => term.rewrite(rules, steps))
   if outcome.steps != steps or not outcome.is_finished or outcome.term != expected {
     panic("a wrong answer")
   }
 }
 
 // A search tries many lemmas on one goal, and most fail at its top node.
-fn check_failing_at_top(take large: Expr, rules: [Rule<Expr>]) {
-  var goal = large
-  start = Clock.monotonic()
-  for _ in 0..10_000 {
-    for rule in rules {
-      if goal.match_rule(rule) is not none { panic("a wrong answer") }
+fn check_failing_at_top(large: Expr, rules: [Rule<Expr>]) {
+  check("10,000 tries of each rule, at the top", () => {
+    var goal = copy large
+    for _ in 0..10_000 {
+      for rule in rules {
+        if goal.match_rule(rule) is not none { return false }
+      }
     }
 
-    if Clock.monotonic() - start > 30s { panic("a rule that fails at the top is too slow") }
-  }
-
-  Console.print("10,000 tries of each rule, at the top: {(Clock.monotonic() - start).ms()} ms")
+    true
+  })
 }
 
 fn main() {
   rules = [push_not(), merge_filters(), add_zero()]
   y = name<Expr>("y")
-  check(
+  check_rewriting(
     "a million nodes, with 100,000 parts to rewrite",
     balanced(0, 400_000, at => if at % 4 == 0 { plus_zero(y) } else { y }),
     rules,
@@ -79,7 +69,7 @@ fn main() {
     balanced(0, 400_000, _ => y),
   )
 
-  check(
+  check_rewriting(
     "100,000 nested binders",
     repeated(100_000, plus_zero(position(99_999)), (take body) => function("y", body)),
     rules,
@@ -95,7 +85,7 @@ fn main() {
     [Hole("P", ["x"])],
   )
 
-  check(
+  check_rewriting(
     "a hole that takes 100,000 nested binders",
     :add(function("y", deep), function("y", deep)),
     [factor],
@@ -106,7 +96,7 @@ fn main() {
     ),
   )
 
-  check(
+  check_rewriting(
     "a node with a million children",
     call("f", List.filled_by(1_000_000, at => if at % 10 == 0 { plus_zero(y) } else { y })),
     rules,
@@ -117,8 +107,14 @@ fn main() {
   // These would be quadratic if a rule paid for what its holes take.
   chain = repeated(100_000, name<Expr>("z"), (take sum) => :add(sum, y))
   twice = Rule.new(Expr.add(name("A"), name("A")), Expr.number(2), [Hole("A")])
-  check("a chain of 100,000, which two rules nearly match", chain, [add_zero(), twice], 0, chain)
-  check(
+  check_rewriting(
+    "a chain of 100,000, which two rules nearly match",
+    chain,
+    [add_zero(), twice],
+    0,
+    chain,
+  )
+  check_rewriting(
     "50,000 steps that each carry over all that's below",
     repeated(50_000, name<Expr>("z"), (take sum) => :add(plus_zero(sum), y)),
     rules,
@@ -126,7 +122,7 @@ fn main() {
     repeated(50_000, name<Expr>("z"), (take sum) => :add(sum, y)),
   )
 
-  check(
+  check_rewriting(
     "pushing a negation under each of 2,000 nested binders, which is quadratic",
     call("not", [
       repeated(2000, position<Expr>(1999), (take body) => call("all", [function("x", body)])),
