@@ -1,19 +1,37 @@
 # binders
 
-Locally nameless variable binding for a syntax tree of your own design. A bound variable is stored
-as a position and a free one as a name, and the original spellings are kept as hints for printing.
-You get substitution that never captures, equality that ignores bound names, binders of whole
-patterns, free-variable queries, readable renaming and rewriting by rules.
+This package looks after the variables in a syntax tree of your own design, such as that of a
+compiler, a proof assistant or a query optimizer. It substitutes terms for variables, compares terms
+that differ only in their bound names, finds free variables, rewrites by rules, and chooses names
+for printing.
 
-Add it with `stet add DIR local/binders`, where DIR is this folder.
+The mistake that it prevents is called *capture*. In `fn y => (x y)`, the `fn y` is a *binder*, its
+`y` is a *bound* variable, and `x` is *free*. If you put some other `y` in place of `x` by changing
+the text, you get `fn y => (y y)`. The binder has captured the new `y`, and the term now means
+something else. The right answer is `fn y1 => (y y1)`.
 
-## An example
+The package avoids that by storing a bound variable as a *position*, which points at its binder.
+Only free variables have names, so a binder has no name to capture. This way of storing terms is
+called *locally nameless*. Each binder keeps its original spellings as *hints* for printing.
 
-Put a `Variable` in your variable nodes and a `Pattern` in your binders, and write five functions.
-All of them are required.
+The main operations are proved right for a small tree of the package's own. Rewriting as a whole,
+and trees of other shapes, are only tested. [What's proved](#whats-proved) has the details.
+
+## Getting started
+
+Run these commands in an empty folder, with the path of this package's folder in place of `DIR`.
+
+```sh
+stet new . tool empty
+stet add DIR local/binders
+```
+
+Then replace src/main.stet with the program below. It converts a parsed tree, substitutes in it, and
+prints the result. Your own tree needs what `Term` has here, which is a `Variable` in each variable
+node, a `Pattern` in each binder, and all five functions of `Syntax`.
 
 ```stet
-import local/binders { Hole, Name, Pattern, Rule, Supply, Syntax, Variable, Visitor }
+import local/binders { Name, Pattern, Syntax, Variable, Visitor }
 
 type Term = variable(Variable) | apply(Term, Term) | lambda(Pattern, Term)
 
@@ -42,7 +60,6 @@ Term is Syntax {
 }
 
 fn variable(name: Name) -> Term { :variable(:free(name)) }
-fn lambda(names: [Name], take body: Term) -> Term { :lambda(Pattern.of(names), body.close(names)) }
 
 fn print(term: Term) -> Text {
   match term {
@@ -53,24 +70,28 @@ fn print(term: Term) -> Text {
 }
 
 fn main() {
-  (x, y, z) = (Name("x"), Name("y"), Name("z"))
+  (x, y) = (Name("x"), Name("y"))
 
-  // Put y for x in `fn y => (x y)`. The binder doesn't capture it.
-  term = lambda([y], :apply(variable(x), variable(y))).substitute(x, variable(y))
-  Console.print(print(term.readable().tree))  // fn y1 => (y y1)
-  Console.print("{term.is_alpha_equal(lambda([z], :apply(variable(y), variable(z))))}")  // true
+  // This is `fn y => (x y)` as a parser builds it, with a name for every variable.
+  parsed = Term.lambda(Pattern { hints: ["y"] }, :apply(variable(x), variable(y)))
 
-  // To work under a binder, open it with fresh names, and close the result over them.
-  var supply = Supply.new()
-  :lambda(pattern, body) = term else return
-  names = supply.fresh_names(pattern)
-  opened = body.open(names)
-  Console.print("{opened.free_names().keys()}")  // [y, y#1]
-  Console.print("{lambda(names, opened) == term}")  // true
+  term = parsed.bind_names()
+  substituted = term.substitute(x, variable(y))
+  Console.print(print(substituted.readable().tree))
 }
 ```
 
-demo/ is a larger one: an inliner for a language with `let` and functions of several parameters.
+Now `stet run` prints this:
+
+```text
+fn y1 => (y y1)
+```
+
+The folder demo/ has a larger example, which is an inliner for a language with `let` and functions
+of several parameters. Run it from this package's folder with `stet run demo/main.stet`.
+
+The other examples on this page are tests. To try them, add them to the same file, add `Hole`,
+`Rule` and `Supply` to its import, and run `stet test`.
 
 ## The calls
 
@@ -98,6 +119,52 @@ Import `Syntax` by name wherever you call these.
 Print only what `readable` returns, since a term's hints may clash. And don't compute with that tree
 until `bind_names` has turned it back. Even then a fresh free name comes back as a written one, `x`
 for `x#1`, so keep the original term if you still have to close it.
+
+Without `readable`, a fresh name prints with its number, as in `x#1`, and a position prints as
+`^depth.index`. So `^0.0` is the first variable of the nearest binder, and `^1.2` is the third of
+the next one out. This page writes them that way too.
+
+## Opening, closing and substituting
+
+To work under a binder, *open* its body with fresh names from a `Supply`, and then *close* the
+result over those names. Closing is also how you build a binder by hand.
+
+```stet
+fn lambda(names: [Name], take body: Term) -> Term { :lambda(Pattern.of(names), body.close(names)) }
+
+test "a binder is opened, and closed again" {
+  (f, y, z) = (Name("f"), Name("y"), Name("z"))
+  term = lambda([y], :apply(variable(f), variable(y))).substitute(f, variable(y))
+  expect term.is_alpha_equal(lambda([z], :apply(variable(y), variable(z))))
+
+  var supply = Supply.new()
+  :lambda(pattern, body) = term else panic("not a function")
+  names = supply.fresh_names(pattern)
+  opened = body.open(names)
+  expect "{opened.free_names().keys()}" == "[y, y#1]"
+  expect lambda(names, opened) == term
+}
+```
+
+**`open` takes a node's last binder first.** A telescope, such as
+`(A: Type) (x: A) (h: P A x) -> Q A x h`, is one node with three binders. Opening its body with
+`h#3`, then `x#2`, then `A#1` gives `Q A#1 x#2 h#3`. The opposite order doesn't fail, but gives
+`Q h#3 x#2 A#1`.
+
+**Two supplies can give one name, and `close` can't tell.** Suppose that you open `f(^0.0, g)` with
+one supply's `x#1`, and put a second supply's fresh `x` for `g`. That's `x#1` too, so closing over
+the first name gives `f(^0.0, ^0.0)`. Use one supply for all the terms that may meet, or have the
+second `avoid` the opened term's free names first, which gives `f(^0.0, x#2)`.
+
+**`close` knows no [wildcard](#wildcards).** Closing `f(_)` over `_` gives `f(^0.0)`. Under its
+binder, and with `_` as the wildcard, that prints as `fn _1 => f(_1)`. So if your language has a
+wildcard, convert what you parse with `bind_names`.
+
+**`substitute` and `instantiate` replace a variable's brackets too,** if your `as_variable` counts a
+pair of brackets `[…]` as the variable inside it. Brackets stay on a variable that's only renamed,
+so `neg([v])` closed over `v` is `neg([^0.0])`, and that opened with `z` is `neg([z])`. But putting
+`y + y` for `v` in the first gives `neg(y + y)`, and so does instantiating the second with it. Your
+printer should add the brackets that it needs.
 
 ## Rewriting by rules
 
@@ -141,6 +208,14 @@ test "a function that's called in place is inlined" {
 - What a hole carries over keeps its hints, and all that its nodes hold. A bound variable on the
   right takes the hint of the variable that matched its first namesake on the left, unless its node
   can't hold that hint twice.
+- A rule's `_` inherits a hint like any other spelling. One step of `fn _ _ => A` → `g(fn _ _ => A)`
+  turns `fn y _ => a` into a term whose two hints are both `y`. Even with `_` as the wildcard, that
+  prints as `g(fn y y1 => a)`.
+- A node that a rule builds holds what it held in the rule, such as a source line, which is written
+  here as `@7`. So `twice(A)` → `let t = A@6 in mul(t@7, c@8)` turns `twice(a@1)` into
+  `let t = a@1 in mul(t@7, c@8)`.
+- Brackets that count as a variable are replaced along with a hole inside them. So
+  `A + 0` → `neg([A])` turns the sum of `y + y` and `0` into `neg(y + y)`.
 - For a hole that lists spellings, `match_rule` returns the body of one binder of those variables,
   in the listed order.
 
@@ -261,12 +336,14 @@ normal form, but a rule may match it again. Rewrite until a call takes 0 steps, 
 makes the change. If your traversal panics at what a step builds, such as a type in an expression's
 place, so does `rewrite`.
 
-## Cost
+## Cost and limits
 
-Apart from those with rules, each call takes time in proportion to the terms that it reads and
-writes. On a million nodes that's about 0.1 s, or 0.3 s for equality and renaming, and 0.8 s for
-`check_tree`. Queries and equality work on a copy, so they take that long even when the answer is
-near the root.
+The figures here are from an optimized build, mostly with the demo's tree, and yours will differ.
+
+Apart from rules and respelling functions, each call takes time in proportion to the terms that it
+reads and writes. On a million nodes that's about 0.1 s, or 0.3 s for equality and renaming, and
+0.8 s for `check_tree`. Queries and equality work on a copy, so they take that long even when the
+answer is near the root.
 
 Opening and closing each walk the body, so descending through nested binders is quadratic: 2,000 of
 them take about 0.25 s. You can avoid that by not opening, since `instantiate` and `substitute` also
@@ -277,8 +354,19 @@ They also read all of their names each time. So opening and closing each of a re
 
 A `Frozen` child is walked and copied once for each place that it appears, so results don't share it.
 
-The walks recurse. 100,000 nested binders are tested, and a term that's too deep for the stack, such
-as a million of them, panics.
+**A term that's too deep for the stack panics,** since the walks recurse. How deep that is depends
+on your tree. With the `Term` above, the stack ends by 130,000 nested binders in `Rule.new`, and by
+390,000 in `substitute`. With the demo's tree, it ends by 170,000 and by 200,000. The tests use
+100,000 nested binders in terms, but not in rules.
+
+**Readable renaming** can be quadratic if you give it a respelling function.
+
+- Each hint counts from 1, so a function that ignores its hint, and offers `t1`, `t2` and so on, has
+  to get past all that the other hints took. With 5,000 different hints that clash, that takes about
+  1.5 s and 0.9 GB.
+- A new spelling is never reused, even in a separate scope. So if 20,000 separate functions each
+  give up `x`, `primes` gives the last one 20,000 primes. Renaming and printing them takes about
+  1 GB.
 
 **Rewriting** takes the term apart once, tries the rules at each node, and puts it back together. On
 a million nodes that's about 2 s and 400 MB, with 100,000 small steps. The search never starts again
@@ -287,9 +375,14 @@ from the top.
 - A rule that fails at a part's top node costs nothing for the rest of that part. One that fails
   anywhere outside its holes costs no more than its own size.
 - A hole's subterm is walked if the hole is under a binder, on either side or once a given term is
-  put in, or appears twice on the left. Otherwise it's carried over for nothing, however large.
+  put in, or appears twice on the left.
 - So a step at each of many nested binders is quadratic. Inlining 2,000 nested `let`s takes about
   0.6 s, and 10,000 about 12 s.
+- A rule that fails at each of them can be quadratic too. On 10,000 nested binders that each use
+  their variable last, `fn x => A` → `A` takes about 4.5 s, and makes no step.
+- A subterm that isn't walked is carried over at no cost, unless it's the term that's `given` for a
+  spelling. Then its top node is searched again, in time that grows with its number of children.
+  Inlining a call of 100,000 numbers through 5,000 `let`s takes about 45 s.
 - A hole's list is searched for each variable that uses it, which only shows if it has thousands of
   spellings.
 - Brackets that count as a variable each keep a copy of the node inside them, without its children.
@@ -297,23 +390,36 @@ from the top.
   1,000 around a node of 10,000 children take about 400 MB, and so do 4,000 in a row that
   `same_node` can all tell apart.
 - The limit counts steps, and not size. A rule that repeats a hole can double the term at each step.
+- So a hole that's repeated on the left can take exponential time, whatever the limit, even if the
+  term and the answer are small. Let `V` be `z` with `let x = … in x + x` around it 26 times.
+  Inlining and `minus(A, A)` → `0` finish `minus(V, V)` in 53 steps, which take about 11 s. Each
+  further `let` doubles that.
 
-`match_rule` reads only the top node if the rule fails there, unless both that node and the rule's
-have one child and no binder. It could then be brackets that count as a variable, so the call copies
-the chain of such nodes below it, and the node that ends the chain, without its children. That's
-about 0.1 ms for each 1,000 nodes. If the chain is over 10,000 long, it copies the whole term, in
-about 0.1 s for a million nodes.
+**`match_rule`** pays for the width of the term's top node, even if the rule fails there. For a call
+of 100,000 numbers that's about 0.3 ms a try. If the rule's top node has just the same arrangement
+of children and binders, the term's is copied too, without its children.
+
+A rule that fails at the top reads nothing below it, unless both top nodes have one child and no
+binder. The term's could then be brackets that count as a variable, so the call copies the chain of
+such nodes below it, and the node that ends the chain, without its children. That's about 0.1 ms for
+each 1,000 nodes. If the chain is over 10,000 long, it copies the whole term, in about 0.1 s for a
+million nodes.
 
 If the rule doesn't fail at the top, `match_rule` takes a copy of the whole term apart, in about
 0.8 s for a million nodes.
 
 ## What's proved
 
-These are about the calls that return. It isn't proved that a call never panics, or that it ends.
+In short, it's proved that substituting captures nothing, that equality ignores just the bound
+names, that closing undoes opening, and that a readable term means what the original did. Those
+proofs are for one small tree, and not for yours. Only some pieces of rewriting are proved.
+
+The proofs are about the calls that return. It isn't proved that a call never panics, or that it
+ends.
 
 **Of whole terms,** at any depth and with patterns of any size. The proofs run the package's real
-code on a tree of its own (src/claims/sample.stet), whose nodes are variables that hold something more,
-leaves, pairs, and binders of one child. They don't cover your own tree, even if `check_tree`
+code on a tree of its own (src/claims/sample.stet), whose nodes are variables that hold something
+more, leaves, pairs, and binders of one child. They don't cover your own tree, even if `check_tree`
 accepts it.
 
 - Substituting and instantiating put each value in just where its variable was. Every other
@@ -377,9 +483,12 @@ binders are around it. Finding that out in your own tree isn't proved.
 
 ## What's only tested
 
-The tests compare the operations with slow, textbook versions (tests/support/model.tests). Their random
-terms are full of shadowing, and have up to 100 nested binders and 80 variables in a pattern. They
-alone cover:
+In short, rewriting as a whole, the exact spellings that get printed, and every tree but the proofs'
+own are only tested.
+
+The tests compare the operations with slow, textbook versions (tests/support/model.tests). Their
+random terms are full of shadowing, and have up to 100 nested binders and 80 variables in a pattern.
+They alone cover:
 
 - Nodes of other shapes, with many children, several binders, or several children under one binder.
 - That renaming a whole term keeps every wildcard, and every other hint that it can. Choosing the
@@ -388,10 +497,10 @@ alone cover:
   error a failure gives.
 - That a variable takes your function's first usable offer, and that only a repeat fails the call.
 - That `check_tree` finds and names each mistake, and that it accepts other trees that are right.
-- Matching and rewriting as a whole, against tests/support/rule_model.tests, on small random rules and terms.
-  That includes that no step captures a variable or lets one escape, that a rule matches just when
-  its holes can be filled, what each spelling means, the order of steps, the hints, that a finished
-  term has no match left, and which rules are refused.
+- Matching and rewriting as a whole, against tests/support/rule_model.tests, on small random rules
+  and terms. That includes that no step captures a variable or lets one escape, that a rule matches
+  just when its holes can be filled, what each spelling means, the order of steps, the hints, that
+  the steps of a finished call leave no match, and which rules are refused.
 - Trees that keep rules of their own, and brackets that count as a variable. That includes that
   equality is right on them, that rewriting by no rules returns the term, that matching leaves it as
   it was, and that they're given no more than they have to accept. The proofs' tree accepts anything,
@@ -436,3 +545,19 @@ Nor does anything find these:
 - The tree refuses or changes something that it has to accept, but that the check doesn't try.
 
 A node that hands over itself, in place of its child, runs out of stack, even in `check_tree`.
+
+## Working on the package
+
+A change has to pass `stet prove --thorough`, and then `stet test --thorough --scripts`. NOTES.md
+has the rules that it must keep.
+
+| Where | What's there |
+|-|-|
+| binders.stet | It declares the main types, and what a user's tree has to provide. |
+| src/ | These are the operations. They're built on walk.stet for a whole term, and nodes.stet for one node. |
+| src/claims/ | These are the words that claims use, the tree that they're proved for, and the laws. |
+| proofs/ | These are the steps that the prover needs help with. |
+| tests/ | Each file tests a group of calls. |
+| tests/trees/ | Each file tries the calls on one unusual kind of tree. |
+| tests/support/ | These are the slow models, the notation, and the helpers that tests share. |
+| test/ | These scripts time large terms, and run this page's examples. |

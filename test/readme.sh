@@ -1,24 +1,38 @@
 #!/bin/sh
-# Users copy README.md's code, so this runs it, and then tries it with parts left out.
+# Users copy README.md's commands and code, so this runs them from an empty folder, and then tries
+# the code with parts left out.
 set -eu
 
-mkdir -p tmp
-trap 'rm -f tmp/readme.stet tmp/misuse.stet' EXIT
-awk '/^```/ { is_code = /stet/; next } is_code' README.md | sed 's|local/binders|binders|' > tmp/readme.stet
+package=$PWD
+scratch=$(mktemp -d)
+trap 'rm -rf "$scratch"' EXIT
+mkdir "$scratch/example"
+cd "$scratch/example"
 
-stet run tmp/readme.stet > tmp/readme.out
-printf '%s\n' 'fn y1 => (y y1)' true '[y, y#1]' true | diff - tmp/readme.out
-stet test tmp/readme.stet
+# Prints README.md's blocks in this language, up to this many.
+blocks() {
+  awk -v fence='```'"$1" -v limit="$2" \
+    '/^```/ { is_wanted = $0 == fence && ++count <= limit; next } is_wanted' "$package/README.md"
+}
+
+eval "$(blocks sh 1 | sed 's/DIR/"$package"/')"
+blocks stet 1 > src/main.stet
+stet run > ../printed
+blocks text 1 | diff - ../printed
+
+blocks stet 99 | sed '1s/Name, Pattern,/Hole, Name, Pattern, Rule, Supply,/' > ../examples
+cp ../examples src/main.stet
+stet test
 
 # Edits the code, and expects its tests to be refused with these words.
 expect_refusal() {
-  sed "$1" tmp/readme.stet > tmp/misuse.stet
-  if stet test tmp/misuse.stet > tmp/misuse.out 2>&1; then
+  sed "$1" ../examples > src/main.stet
+  if stet test > ../refusal 2>&1; then
     echo "nothing noticed the edit $1"
     exit 1
   fi
 
-  grep -F "$2" tmp/misuse.out || { cat tmp/misuse.out; exit 1; }
+  grep -F "$2" ../refusal || { cat ../refusal; exit 1; }
 }
 
 expect_refusal '/fn set_variable/,/^  }/d' 'has nothing for `set_variable`'
