@@ -80,7 +80,7 @@ fn Dismantler.next_blank<T: Syntax>(edit self) -> T? {
 
 fn Dismantler.make_blank<T: Syntax>(edit self, edit node: T) {
   @shape.clear()
-  @hints.clear()
+  if not @hints.is_empty() { @hints.clear() }  // Most nodes have none, and this saves a call.
   if node.as_variable() is none { node.map_children(edit self) } else { check_is_leaf(edit node) }
 }
 
